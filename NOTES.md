@@ -1,0 +1,15 @@
+# Notes
+
+## Open questions about the spec
+- **Is an error of exactly the budget an overrun?** Taken as no, since it's "within" the budget. A bucket includes its lower edge, so a bucket that began at the budget would mix such trials with overruns. Every histogram therefore has an edge one picosecond above the budget, and the overruns are the buckets from there up.
+- **What is a percentile that lies in the top bucket?** No edge covers it, so it's reported as "at least" the last edge.
+- **How does an oscillator age?** The spec gives no model. Each trial draws an aging rate, a temperature coefficient and a starting frequency error from independent normal distributions, and keeps them for the whole holdover. There's no oscillator noise and no thermal lag.
+
+## Rules that must always hold
+1. The same seed gives me the same results, however many workers ran the trials and in whatever order.
+2. Whenever I look, the buckets add up to the completed trials, and the overruns are the total of the buckets above the budget.
+3. Each time error is counted once, in the bucket whose lower edge is at or below it and whose upper edge is above it, or else in the top bucket.
+4. A percentile is the lowest edge that covers at least that fraction of the trials, so it never makes a part look better than it was.
+5. No trial that broke the budget is passed, even if it broke it only for a moment, and none that kept it is failed.
+6. The trials that are listed as the worst are the worst, and a listed seed reruns that very trial.
+7. If I stop a sweep partway, I get the results of the trials that completed, with none lost or counted twice.
