@@ -1,0 +1,75 @@
+// Counts trials by their worst time error, and how many of them overran the budget.
+
+pub type Picoseconds = Int where it >= 0
+
+// The picosecond above a budget is a bucket's edge, so it has to be an Int too.
+pub type Budget = Int where 1 <= it < Int.max_value()
+
+type Count = Int where it >= 0
+
+// Bucket i begins at edges[i] and ends just below the next edge. The top bucket has no end.
+pub type Histogram {
+  pub readonly budget: Budget,
+  pub readonly edges: List<Picoseconds>,
+  pub readonly counts: List<Count>,
+  pub readonly trials: Count = 0,
+  pub readonly overruns: Count = 0,
+  pub readonly first_overrun_bucket: Size,
+}
+  claim @counts.size == @edges.size and @first_overrun_bucket < @edges.size
+  claim @edges[0] == 0 and @edges.is_sorted()
+
+  // No bucket has errors on both sides of the budget.
+  claim @edges[@first_overrun_bucket] == @budget + 1
+  claim every edge in @edges[..@first_overrun_bucket] { edge <= @budget }
+
+  claim @counts.sum() == @trials
+  claim @counts[@first_overrun_bucket..].sum() == @overruns
+
+// Returns an empty histogram with these edges, which may be in any order. It also has an edge at 0,
+// and one just above the budget.
+pub fn Histogram.new(budget: Budget, wanted_edges: [Picoseconds]) -> Histogram {
+  claim result.budget == budget and result.trials == 0
+
+  var edges: List<Picoseconds> = [0, budget + 1]
+  edges.extend(wanted_edges)
+  edges.sort()
+  edges.dedup()
+  Histogram {
+    budget,
+    counts: List.filled(edges.size, 0),
+    first_overrun_bucket: edges.partition_point(edge => edge <= budget),
+    edges,
+  }
+}
+
+spec fn Histogram.falls_in(self, error: Int, bucket: Int) -> Bool {
+  0 <= bucket < @edges.size
+    and @edges[bucket] <= error
+    and (bucket == @edges.size - 1 or error < @edges[bucket + 1])
+}
+
+fn Histogram.bucket_of(self, error: Picoseconds) -> Int {
+  claim @falls_in(error, result)
+  claim every bucket in 0..@edges.size {
+    if @falls_in(error, bucket) { bucket == result }
+  }
+
+  @edges.partition_point(edge => edge <= error) - 1
+}
+
+pub fn Histogram.add(edit self, error: Picoseconds) {
+  claim @budget == old @budget and @edges == old @edges
+  claim @trials == old @trials + 1
+  claim every bucket in 0..@edges.size {
+    @counts[bucket] == (old @counts)[bucket] + if @falls_in(error, bucket) { 1 } else { 0 }
+  }
+
+  // Whatever the edges are, no overrun is missed and none is invented.
+  claim @overruns == old @overruns + if error > @budget { 1 } else { 0 }
+
+  bucket = @bucket_of(error)
+  @trials += 1
+  @counts[bucket] += 1
+  if bucket >= @first_overrun_bucket { @overruns += 1 }
+}
