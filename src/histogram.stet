@@ -15,6 +15,7 @@ pub type Histogram {
   pub readonly trials: Count = 0,
   pub readonly overruns: Count = 0,
   pub readonly first_overrun_bucket: Size,
+  errors: ProofOnly<List<Picoseconds>> = proof_only([]),  // Every error that has been added.
 }
   claim @counts.size == @edges.size and @first_overrun_bucket < @edges.size
   claim @edges[0] == 0 and @edges.is_sorted()
@@ -25,6 +26,13 @@ pub type Histogram {
 
   claim @counts.sum() == @trials
   claim @counts[@first_overrun_bucket..].sum() == @overruns
+
+  // The counts describe the errors that were added.
+  claim @errors.size == @trials
+  claim every i in 0..@edges.size { @counts[..i].sum() == @covered_by(@edges[i]) }
+
+// An edge covers the trials whose errors are below it.
+spec fn Histogram.covered_by(self, edge: Int) -> Int { @errors.count(error => error < edge) }
 
 // Returns an empty histogram with these edges, which may be in any order. It also has an edge at 0,
 // and one just above the budget.
@@ -60,7 +68,7 @@ fn Histogram.bucket_of(self, error: Picoseconds) -> Int {
 
 pub fn Histogram.add(edit self, error: Picoseconds) {
   claim @budget == old @budget and @edges == old @edges
-  claim @trials == old @trials + 1
+  claim @trials == old @trials + 1 and @errors == old @errors + [error]
   claim every bucket in 0..@edges.size {
     @counts[bucket] == (old @counts)[bucket] + if @falls_in(error, bucket) { 1 } else { 0 }
   }
@@ -72,4 +80,42 @@ pub fn Histogram.add(edit self, error: Picoseconds) {
   @trials += 1
   @counts[bucket] += 1
   if bucket >= @first_overrun_bucket { @overruns += 1 }
+  @errors = proof_only(@errors + [error])
+}
+
+// A fraction in thousandths, so that the 99.9th percentile is exact.
+pub type Permille = Int where 1 <= it <= 1000
+
+pub type Percentile =
+  | below(Picoseconds)     // the lowest edge that covers the fraction
+  | at_least(Picoseconds)  // the last edge, if even that doesn't cover it
+
+spec fn Histogram.covers(self, edge: Int, fraction: Int) -> Bool {
+  @covered_by(edge) * 1000 >= @trials * fraction
+}
+
+// Returns none if there are no trials.
+pub fn Histogram.percentile(self, fraction: Permille) -> Percentile? {
+  claim (result is none) == (@trials == 0)
+  claim if result is some(:below(found)) {
+    @edges.has(found) and @covers(found, fraction) and every edge in @edges {
+      if edge < found { not @covers(edge, fraction) }
+    }
+  }
+
+  claim if result is some(:at_least(last)) {
+    last == @edges[@edges.size - 1] and every edge in @edges { not @covers(edge, fraction) }
+  }
+
+  if @trials == 0 { return none }
+  var covered = 0
+  for bucket, edge in @edges {
+    invariant covered == @counts[..bucket].sum()
+    invariant every lower in @edges[..bucket] { not @covers(lower, fraction) }
+
+    if i128(covered) * 1000 >= i128(@trials) * fraction { return :below(edge) }
+    covered += @counts[bucket]
+  }
+
+  :at_least(@edges[@edges.size - 1])
 }

@@ -32,3 +32,37 @@ test "the counts match the errors" (budget: u8, edges: List<u8>, errors: List<u8
     expect histogram.counts[bucket] == errors.count(error => low <= error < high)
   }
 }
+
+test "an edge that covers exactly the fraction is the percentile" {
+  expect histogram_of(99, [10, 20], [9, 10]).percentile(500) == :below(10)
+  expect histogram_of(99, [10, 20], [9, 10, 10]).percentile(500) == :below(20)
+}
+
+test "one bad trial moves the 99.9th percentile of 999 trials, but not of 1,000" {
+  expect histogram_of(99, [10], List.filled(998, 5) + [50]).percentile(999) == :below(100)
+  expect histogram_of(99, [10], List.filled(999, 5) + [50]).percentile(999) == :below(10)
+}
+
+test "no edge covers the top bucket" {
+  expect histogram_of(99, [200], [5, 200]).percentile(990) == :at_least(200)
+}
+
+test "there's no percentile of no trials" { expect Histogram.new(99, []).percentile(500) is none }
+
+test "a percentile is the first edge above the error of that rank" (
+  edges: List<u8>,
+  first: u8,
+  rest: List<u8>,
+  fraction: Permille,
+) {
+  errors: List<Picoseconds> = (rest + [first]).map(error => Int(error))
+  histogram = histogram_of(99, edges.map(edge => Int(edge)), errors)
+  exact = errors.sorted()[(errors.size * fraction).ceil_div(1000) - 1]
+  expected: Percentile = if histogram.edges.first_where(edge => edge > exact) is some(edge) {
+    :below(edge)
+  } else {
+    :at_least(histogram.edges[histogram.edges.size - 1])
+  }
+
+  expect histogram.percentile(fraction) == expected
+}
