@@ -3,7 +3,7 @@
 pub type Picoseconds = Int where it >= 0
 
 // The picosecond above a budget is a bucket's edge, so it has to be an Int too.
-pub type Budget = Int where 1 <= it < Int.max_value()
+pub type Budget = Int where 1 <= it < Int.max_value(), "must be from 1 to 2^63 - 2"
 
 type Count = Int where it >= 0
 

@@ -1,0 +1,48 @@
+// What an engineer describes: a part, the conditions that it has to hold time in, and its budget.
+import json { Json }
+import random
+import ./histogram { Budget, Histogram, Picoseconds }
+import ./profile { Profile }
+
+// A normal distribution. With no sigma, every part has the mean.
+pub data Spread { mean: F64 = 0, sigma: Sigma = 0 }
+
+pub type Sigma = F64 where it >= 0, "can't be negative"
+pub type Seconds = Int where it >= 1
+pub type Profiles = List<Profile> where it.size > 0, "needs at least one profile"
+
+pub data Study {
+  budget_ps: Budget,
+  holdover_seconds: Seconds,
+  frequency_error_ppb: Spread,
+  aging_ppb_per_day: Spread,
+  temperature_ppb_per_c: Spread,
+  profiles: Profiles,
+  bucket_edges_ps: List<Picoseconds>?,
+}
+  where profiles.all(profile => profile.lasts_for(holdover_seconds)),
+    "every profile needs a reading at or after holdover_seconds"
+
+Study is Json
+
+// A misspelled name is refused, since skipping a "sigma" would make the part look better.
+pub fn parse(source: [u8]) -> Study { json.decode_strict<Study>(source, accepts_non_finite: false) }
+
+pub fn Spread.draw(self, edit rng: random.Rng) -> F64 { @mean + @sigma * rng.normal() }
+
+// 100% is left out, because the histogram has its own edge just above the budget.
+const default_edge_percents: List<Int> = [
+  1, 2, 5, 10, 20, 30, 40, 50, 60, 70, 80, 90,
+  110, 120, 130, 140, 150, 160, 170, 180, 190, 200, 250, 300, 400, 500, 1000,
+]
+
+// An edge that's too large for an Int is left out, as no recorded error could reach it.
+fn default_edges(budget: Budget) -> List<Picoseconds> {
+  default_edge_percents.filter_map(percent => Picoseconds.of(i128(budget) * percent / 100))
+}
+
+pub fn Study.empty_histogram(self) -> Histogram {
+  claim result.budget == @budget_ps and result.trials == 0
+
+  Histogram.new(@budget_ps, @bucket_edges_ps else default_edges(@budget_ps))
+}
