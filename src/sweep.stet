@@ -1,0 +1,93 @@
+// Runs a study's trials on several cores, and tallies them on one shared scoreboard.
+import cores
+import ./histogram { Histogram }
+import ./study { Study }
+import ./trial
+import ./worst { Outcome, Worst }
+
+// This is enough work to make locking rare, and little enough to share evenly.
+const readings_per_batch = 4096
+
+pub type Positive = Int where it >= 1
+pub type Workers = Int where 1 <= it <= 256  // The runtime can't start more.
+
+pub data Plan { seed: u64, trials: Positive, workers: Workers }
+
+// The results at one instant.
+pub data Snapshot { histogram: Histogram, worst: List<Outcome> }
+
+// The trials whose indexes are in `start..end`.
+data Batch { start: Int, end: Int }
+
+type Scoreboard {
+  histogram: Histogram,
+  worst: Worst = Worst.new(),
+  planned: Positive,
+  batch_size: Positive,
+  handed_out: Int = 0,
+}
+  claim 0 <= @handed_out <= @planned
+
+locked port Board = Scoreboard { next_batch, count, rank, snapshot }
+
+fn Scoreboard.new(study: Study, plan: Plan) -> Scoreboard {
+  longest = study.profiles.map(profile => profile.readings.size).max() else panic("no profiles")
+  Scoreboard {
+    histogram: study.empty_histogram(),
+    planned: plan.trials,
+    batch_size: readings_per_batch.ceil_div(longest),
+  }
+}
+
+fn Scoreboard.next_batch(edit self) -> Batch? {
+  // Each batch starts where the last one ended, so no trial is skipped or handed out twice.
+  claim if result is some(batch) {
+    batch.start == old @handed_out and batch.start < batch.end and batch.end == @handed_out
+  } else {
+    old @handed_out == @planned and @handed_out == @planned
+  }
+
+  if @handed_out == @planned { return none }
+  start = @handed_out
+  @handed_out += min(@batch_size, @planned - start)
+  Batch { start, end: @handed_out }
+}
+
+fn Scoreboard.count(edit self, outcome: Outcome) { @histogram.add(outcome.error) }
+fn Scoreboard.rank(edit self, outcome: Outcome) { @worst.add(outcome) }
+
+fn Scoreboard.snapshot(self) -> Snapshot {
+  Snapshot { histogram: @histogram, worst: @worst.listed }
+}
+
+fn run_batch(study: Study, sweep_seed: u64, batch: Batch) -> List<Outcome> uses nothing {
+  List.filled_by(batch.end - batch.start, offset => {
+    index = batch.start + offset
+    seed = trial.seed_of(sweep_seed, index)
+    Outcome { index, seed, error: trial.run(study, seed).error }
+  })
+}
+
+// No snapshot can find a trial in the histogram that hasn't been ranked yet. The block also takes
+// the lock once for the whole batch.
+fn record(outcomes: [Outcome]) {
+  atomic Board {
+    for outcome in outcomes {
+      Board.count(outcome)
+      Board.rank(outcome)
+    }
+  }
+}
+
+fn run_workers(study: Study, plan: Plan) {
+  cores.each(plan.workers, _ => {
+    while Board.next_batch() is some(batch) { record(run_batch(study, plan.seed, batch)) }
+  })
+}
+
+pub fn run(study: Study, plan: Plan) -> Snapshot {
+  with Board = Scoreboard.new(study, plan) {
+    run_workers(study, plan)
+    Board.snapshot()
+  }
+}

@@ -1,0 +1,55 @@
+import ./samples { ocxo }
+import ./study { Spread }
+
+// The plain model: runs the trials one after another, and counts and sorts them afterward.
+fn expect_results_of(snapshot: Snapshot, study: Study, sweep_seed: u64, trials: Size) {
+  outcomes = List.filled_by(trials, index => {
+    seed = trial.seed_of(sweep_seed, index)
+    Outcome { index, seed, error: trial.run(study, seed).error }
+  })
+
+  expect snapshot.worst == outcomes.sorted_by(outcome => -outcome.error).first_items(10)
+  expect snapshot.histogram.trials == trials
+  expect snapshot.histogram.overruns == outcomes.count(outcome => outcome.error > study.budget_ps)
+  for bucket, low in snapshot.histogram.edges {
+    high = snapshot.histogram.edges.get(bucket + 1) else Int.max_value()
+    expect snapshot.histogram.counts[bucket] == outcomes.count(each => low <= each.error < high)
+  }
+}
+
+fn totals_agree() -> Bool {
+  Snapshot { histogram, worst } = Board.snapshot()
+  var above_budget = 0
+  for bucket, edge in histogram.edges {
+    if edge > histogram.budget { above_budget += histogram.counts[bucket] }
+  }
+
+  histogram.counts.sum() == histogram.trials
+    and above_budget == histogram.overruns
+    and worst.size == min(histogram.trials, 10)
+    and worst.count(outcome => outcome.error > histogram.budget) == min(histogram.overruns, 10)
+}
+
+// Tiny batches give the workers many chances to overtake each other.
+fn contended_board(plan: Plan) -> Scoreboard {
+  Scoreboard { ..Scoreboard.new(ocxo(), plan), batch_size: 2 }
+}
+
+test "the results are those of running the trials in order, for any number of workers" {
+  // A batch of the sample is 1,366 trials.
+  plan = Plan { seed: 7, trials: each(1, 1366, 1367, 5000), workers: each(1, 3, 256) }
+  expect_results_of(run(ocxo(), plan), ocxo(), plan.seed, plan.trials)
+}
+
+test "however the workers interleave, the totals agree at every step and the results are the same" {
+  plan = Plan { seed: 7, trials: 25, workers: 3 }
+  with Board = contended_board(plan) {
+    always(totals_agree, () => simulate(only: [], () => run_workers(ocxo(), plan)))
+    expect_results_of(Board.snapshot(), ocxo(), plan.seed, plan.trials)
+  }
+}
+
+test "a trial that can't be recorded fails the sweep" {
+  absurd = Study { ..ocxo(), frequency_error_ppb: Spread { sigma: 5e10 } }
+  expect run(absurd, Plan { seed: 7, trials: 5000, workers: 3 }) fails trial.ErrorTooLarge {}
+}
