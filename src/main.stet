@@ -1,17 +1,27 @@
 // The command line: reads a study, runs its trials and prints the report.
 import cli
+import cores
 import io
 import json
 import system
 import ./report
 import ./study
+import ./sweep
 import ./trial
 
 // Finds the odds that an oscillator overruns its time budget during holdover.
 type Command =
-  | trial(study: cli.File, seed: u64)  // rerun one trial alone, by its seed
+  | sweep(study: cli.File, SweepOptions)  // run many trials, and report the odds
+  | trial(study: cli.File, seed: u64)     // rerun one trial alone, by its seed
+
+data SweepOptions {
+  trials: sweep.Positive = 500_000,  // how many trials to run
+  seed: u64 = 1,                     // the same seed gives the same results
+  workers: sweep.Workers?,           // how many threads to use, if not one for each core
+}
 
 Command is cli.Cli
+SweepOptions is cli.Cli
 
 fn print(text: Str) -> u8 {
   io.write_stdout(text) catch e {
@@ -21,6 +31,17 @@ fn print(text: Str) -> u8 {
   0
 }
 
+fn run_sweep(path: Path, options: SweepOptions) -> u8 {
+  described = study.parse(io.read(path))
+  plan = sweep.Plan {
+    seed: options.seed,
+    trials: options.trials,
+    workers: options.workers else cores.count(),
+  }
+
+  print(report.of_sweep(plan, sweep.run(described, plan)))
+}
+
 fn run_trial(path: Path, seed: u64) -> u8 {
   described = study.parse(io.read(path))
   print(report.of_trial(described, trial.run(described, seed)))
@@ -28,6 +49,7 @@ fn run_trial(path: Path, seed: u64) -> u8 {
 
 fn run(command: Command) -> u8 {
   match command {
+    :sweep(file, options) => run_sweep(file.path(), options)
     :trial(file, seed) => run_trial(file.path(), seed)
   }
 }

@@ -47,16 +47,52 @@ test "a trial prints what it drew and how it ended" with scenarios {
   })
 }
 
-test "a study that can't be used is reported" with scenarios {
+test "a sweep prints the same report on any number of workers" with scenarios {
   with_tool(() => {
-    expect run_command("trial x 1")
+    alone = run_command("sweep ocxo.json --trials 4000 --workers 1")
+    expect alone.exit_code == 0 and alone.stdout.contains("trials      4,000\n")
+    expect run_command("sweep ocxo.json --trials 4000 --workers 5") == alone
+    expect run_command("sweep ocxo.json --trials 4000") == alone
+    expect run_command("sweep ocxo.json --trials 4000 --seed 2").stdout.lines().last()
+      != alone.stdout.lines().last()
+  })
+}
+
+test "each of the worst trials has the same error when it's rerun alone" with scenarios {
+  with_tool(() => {
+    swept = run_command("sweep ocxo.json --trials 300 --seed 42")
+    for line in swept.stdout.lines().last_items(10) {
+      [error, _index, seed] = line.words().list() else panic("not a row of the table: {line}")
+      expect run_command("trial ocxo.json {seed}").stdout.contains("  {error} ps at ")
+    }
+  })
+}
+
+test "a sweep passes trials that are exactly on the budget, and no others" with scenarios {
+  with_tool(() => {
+    expect run_command("sweep on-budget.json --trials 3").stdout.contains("overruns    0 (0%)")
+    expect run_command("sweep over-budget.json --trials 3").stdout.contains("overruns    3 (100%)")
+  })
+}
+
+test "an option that's out of range is refused" with scenarios {
+  option = each("--trials 0", "--workers 0", "--workers 257", "--seed -1")
+  with_tool(() => {
+    expect run_command("sweep ocxo.json {option}").exit_code == 2
+  })
+}
+
+test "a study that can't be used is reported" with scenarios {
+  (command, rest) = each(("trial", "1"), ("sweep", "--trials 5"))
+  with_tool(() => {
+    expect run_command("{command} x {rest}")
       == CommandResult { exit_code: 2, stderr: "holdover: \"x\": no such file or folder\n" }
-    expect run_command("trial invalid.json 1") == CommandResult {
+    expect run_command("{command} invalid.json {rest}") == CommandResult {
       exit_code: 2,
       stderr: "holdover: invalid study: \"holdover_seconds\": must be at least 1\n",
     }
 
-    expect run_command("trial endless.json 1") == CommandResult {
+    expect run_command("{command} endless.json {rest}") == CommandResult {
       exit_code: 1,
       stderr: "holdover: a time error is too large to record, so check the study's units\n",
     }

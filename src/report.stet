@@ -1,7 +1,18 @@
 // Words the results for the engineer.
 import unicode
+import ./histogram { Histogram, Permille }
 import ./study { Study }
+import ./sweep { Plan, Snapshot }
 import ./trial { Trial }
+import ./worst { Outcome }
+
+const bar_width = 40
+
+table Level | label: Str | fraction: Permille {
+  median    | "p50"      | 500
+  high      | "p99"      | 990
+  extreme   | "p99.9"    | 999
+}
 
 fn picoseconds(time: Int) -> Text { "{time.with_commas()} ps" }
 
@@ -19,4 +30,78 @@ pub fn of_trial(study: Study, trial: Trial) -> Text {
     ],
     [],
   )
+}
+
+// It has enough places to show a single trial, so one overrun is never rounded to 0%.
+fn percent(count: Int, trials: Int) -> Text {
+  require trials > 0
+
+  places = max("{trials}".size - 2, 0)
+  "{(F64(count) * 100 / F64(trials)).to_fixed(places)}%"
+}
+
+fn overruns(histogram: Histogram) -> Text {
+  if histogram.trials == 0 { return "0" }
+  "{histogram.overruns.with_commas()} ({percent(histogram.overruns, histogram.trials)})"
+}
+
+fn percentile(histogram: Histogram, level: Level) -> Text {
+  match histogram.percentile(level.fraction) {
+    some(:below(edge)) => "below {picoseconds(edge)}"
+    some(:at_least(edge)) => "at least {picoseconds(edge)}"
+    none => "unknown"
+  }
+}
+
+fn summary(plan: Plan, histogram: Histogram) -> Text {
+  var rows: List<List<Text>> = [
+    ["sweep seed", "{plan.seed}"],
+    ["trials", histogram.trials.with_commas()],
+    ["budget", picoseconds(histogram.budget)],
+    ["overruns", overruns(histogram)],
+  ]
+  for level in Level.all { rows.push([level.label, percentile(histogram, level)]) }
+  unicode.format_table(rows, [])
+}
+
+// Any bucket that has a trial gets a mark, since the thin tail is what matters.
+fn bar(count: Int, tallest: Int, mark: Str) -> Text {
+  mark.repeat(count.mul_div(bar_width, tallest, :up) else panic("no bucket has a trial"))
+}
+
+fn buckets(histogram: Histogram) -> Text {
+  require histogram.trials > 0
+
+  tallest = histogram.counts.max() else panic("a histogram always has buckets")
+  var rows: List<List<Text>> = [
+    ["from (ps)", "below (ps)", "trials", "cumulative", "# held, ! overrun"],
+  ]
+  var covered = 0
+  for bucket, count in histogram.counts {
+    covered += count
+    rows.push([
+      histogram.edges[bucket].with_commas(),
+      histogram.edges.get(bucket + 1).map(edge => edge.with_commas()) else "-",
+      count.with_commas(),
+      percent(covered, histogram.trials),
+      bar(count, tallest, if bucket < histogram.first_overrun_bucket { "#" } else { "!" }),
+    ])
+  }
+
+  unicode.format_table(rows, [:right, :right, :right, :right])
+}
+
+fn worst_trials(outcomes: [Outcome]) -> Text {
+  var rows: List<List<Text>> = [["worst error (ps)", "trial index", "trial seed"]]
+  for outcome in outcomes {
+    rows.push([outcome.error.with_commas(), outcome.index.with_commas(), "{outcome.seed}"])
+  }
+
+  unicode.format_table(rows, [:right, :right, :right])
+}
+
+pub fn of_sweep(plan: Plan, snapshot: Snapshot) -> Text {
+  heading = summary(plan, snapshot.histogram)
+  if snapshot.histogram.trials == 0 { return heading }
+  "{heading}\n{buckets(snapshot.histogram)}\n{worst_trials(snapshot.worst)}"
 }

@@ -20,8 +20,17 @@ expect_text() {
 
 study=$(dirname "$0")/../examples/ocxo.json
 
-expect_exit 0 "$PROGRAM" trial "$study" 1
-expect_text out 'worst error'
+# A full-size sweep gives the same report on every core as on one.
+expect_exit 0 "$PROGRAM" sweep "$study"
+expect_text out 'trials      500,000'
+mv out swept
+expect_exit 0 "$PROGRAM" sweep "$study" --workers 1
+diff swept out
+
+# The last row of the report has a trial's error, index and seed.
+set -- $(tail -n 1 swept)
+expect_exit 0 "$PROGRAM" trial "$study" "$3"
+expect_text out "  $1 ps at "
 
 expect_exit 2 "$PROGRAM" trial missing 1
 expect_text err 'no such file or folder'
