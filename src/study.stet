@@ -32,7 +32,7 @@ pub fn Spread.draw(self, edit rng: random.Rng) -> F64 { @mean + @sigma * rng.nor
 
 // 100% is left out, because the histogram has its own edge just above the budget.
 const default_edge_percents: List<Int> = [
-  1, 2, 5, 10, 20, 30, 40, 50, 60, 70, 80, 90,
+  10, 20, 30, 40, 50, 60, 70, 80, 90,
   110, 120, 130, 140, 150, 160, 170, 180, 190, 200, 250, 300, 400, 500, 1000,
 ]
 

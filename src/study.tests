@@ -42,8 +42,8 @@ test "the study's own edges replace the default ones" {
 
 test "the default edges are fractions of the budget" {
   edges = Study { ..ocxo(), budget_ps: 1000, bucket_edges_ps: none }.empty_histogram().edges
-  expect edges.first_items(5) == [0, 10, 20, 50, 100]
-  expect edges[12..15] == [900, 1001, 1100]
+  expect edges.first_items(5) == [0, 100, 200, 300, 400]
+  expect edges[9..12] == [900, 1001, 1100]
   expect edges.last() == 10_000
 }
 
