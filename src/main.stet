@@ -3,11 +3,16 @@ import cli
 import cores
 import io
 import json
+import sockets
 import system
+import tasks
 import ./report
 import ./study
 import ./sweep
 import ./trial
+
+// How long a sweep has to finish its trials in hand and report, before a signal ends it outright.
+const time_to_stop = 1m
 
 // Finds the odds that an oscillator overruns its time budget during holdover.
 type Command =
@@ -39,7 +44,14 @@ fn run_sweep(path: Path, options: SweepOptions) -> u8 {
     workers: options.workers else cores.count(),
   }
 
-  print(report.of_sweep(plan, sweep.run(described, plan)))
+  (exit_code, received) = sockets.until_signal([:int, :term, :hup], time_to_stop, () => {
+    results = sweep.run(described, plan)
+    tasks.uncanceled(forever, () => print(report.of_sweep(plan, results)))
+  })
+
+  // Ending by the signal tells a shell or a script that the sweep was cut short.
+  if received is some(signal) { Signals.exit_with_signal(signal) }
+  exit_code
 }
 
 fn run_trial(path: Path, seed: u64) -> u8 {

@@ -54,9 +54,11 @@ fn percentile(histogram: Histogram, level: Level) -> Text {
 }
 
 fn summary(plan: Plan, histogram: Histogram) -> Text {
+  var trials = histogram.trials.with_commas()
+  if histogram.trials < plan.trials { trials += " of {plan.trials.with_commas()}, stopped early" }
   var rows: List<List<Text>> = [
     ["sweep seed", "{plan.seed}"],
-    ["trials", histogram.trials.with_commas()],
+    ["trials", trials],
     ["budget", picoseconds(histogram.budget)],
     ["overruns", overruns(histogram)],
   ]

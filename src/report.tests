@@ -31,6 +31,19 @@ test "a sweep's report has the odds, the percentiles, the buckets and the worst 
     """
 }
 
+test "a sweep that's stopped before its first trial gives no odds" {
+  expect of_sweep(plan, Snapshot { histogram: histogram_of([]), worst: [] }) == """
+    sweep seed  9
+    trials      0 of 1,000, stopped early
+    budget      1,500 ps
+    overruns    0
+    p50         unknown
+    p99         unknown
+    p99.9       unknown
+
+    """
+}
+
 test "one trial is never rounded away" {
   expect percent(1, 3) == "33%"
   expect percent(1, 999) == "0.1%"

@@ -1,11 +1,12 @@
 // Runs a study's trials on several cores, and tallies them on one shared scoreboard.
 import cores
+import tasks
 import ./histogram { Histogram }
 import ./study { Study }
 import ./trial
 import ./worst { Outcome, Worst }
 
-// This is enough work to make locking rare, and little enough to share evenly.
+// This is enough work to make locking rare, and little enough to share evenly and stop promptly.
 const readings_per_batch = 4096
 
 pub type Positive = Int where it >= 1
@@ -79,12 +80,17 @@ fn record(outcomes: [Outcome]) {
   }
 }
 
+// A worker that's canceled finishes the batch that it has, so the completed trials are always the
+// first ones, with no gaps.
 fn run_workers(study: Study, plan: Plan) {
   cores.each(plan.workers, _ => {
-    while Board.next_batch() is some(batch) { record(run_batch(study, plan.seed, batch)) }
+    while tasks.yield_now() and Board.next_batch() is some(batch) {
+      record(run_batch(study, plan.seed, batch))
+    }
   })
 }
 
+// If it's canceled, it returns the results so far.
 pub fn run(study: Study, plan: Plan) -> Snapshot {
   with Board = Scoreboard.new(study, plan) {
     run_workers(study, plan)

@@ -49,6 +49,25 @@ test "however the workers interleave, the totals agree at every step and the res
   }
 }
 
+test "a sweep that's stopped has the results of a shorter one" {
+  plan = Plan { seed: 7, trials: Int.max_value(), workers: 3 }
+  stop_after = each(0, 1, 15)
+  with Board = contended_board(plan) {
+    always(totals_agree, () => simulate(only: [], () => {
+      tasks.cancel_when(
+        () => run_workers(ocxo(), plan),
+        () => {
+          while Board.snapshot().histogram.trials < stop_after { _ = tasks.sleep(0s) }
+        },
+      )
+    }))
+
+    stopped = Board.snapshot()
+    expect stopped.histogram.trials >= stop_after
+    expect_results_of(stopped, ocxo(), plan.seed, stopped.histogram.trials)
+  }
+}
+
 test "a trial that can't be recorded fails the sweep" {
   absurd = Study { ..ocxo(), frequency_error_ppb: Spread { sigma: 5e10 } }
   expect run(absurd, Plan { seed: 7, trials: 5000, workers: 3 }) fails trial.ErrorTooLarge {}
