@@ -21,9 +21,12 @@ type Command =
 
 data SweepOptions {
   trials: sweep.Positive = 500_000,  // how many trials to run
-  seed: u64 = 1,                     // the same seed gives the same results
-  workers: sweep.Workers?,           // how many threads to use, if not one for each core
+  seed: u64 = 1,  // the same seed gives the same results
+  workers: sweep.Workers?,  // how many threads to use, if not one for each core
+  progress: Interval?,  // print the results so far to standard error this often, as in 5s
 }
+
+type Interval = Duration where it > 0s, "has to be more than 0s"
 
 Command is cli.Cli
 SweepOptions is cli.Cli
@@ -45,7 +48,10 @@ fn run_sweep(path: Path, options: SweepOptions) -> u8 {
   }
 
   (exit_code, received) = sockets.until_signal([:int, :term, :hup], time_to_stop, () => {
-    results = sweep.run(described, plan)
+    results = sweep.run(described, plan, options.progress else forever, snapshot => {
+      io.print_error(report.of_progress(plan, snapshot.histogram))
+    })
+
     tasks.uncanceled(forever, () => print(report.of_sweep(plan, results)))
   })
 

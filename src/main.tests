@@ -76,7 +76,7 @@ test "a sweep passes trials that are exactly on the budget, and no others" with 
 }
 
 test "an option that's out of range is refused" with scenarios {
-  option = each("--trials 0", "--workers 0", "--workers 257", "--seed -1")
+  option = each("--trials 0", "--workers 0", "--workers 257", "--seed -1", "--progress 0s")
   with_tool(() => {
     expect run_command("sweep ocxo.json {option}").exit_code == 2
   })

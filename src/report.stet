@@ -107,3 +107,9 @@ pub fn of_sweep(plan: Plan, snapshot: Snapshot) -> Text {
   if snapshot.histogram.trials == 0 { return heading }
   "{heading}\n{buckets(snapshot.histogram)}\n{worst_trials(snapshot.worst)}"
 }
+
+pub fn of_progress(plan: Plan, histogram: Histogram) -> Text {
+  done = "{histogram.trials.with_commas()} of {plan.trials.with_commas()} trials"
+  levels = Level.all.map(level => "{level.label} {percentile(histogram, level)}")
+  "{done}; overruns {overruns(histogram)}; {levels.join("; ")}"
+}

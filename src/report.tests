@@ -44,6 +44,11 @@ test "a sweep that's stopped before its first trial gives no odds" {
     """
 }
 
+test "progress fits on one line" {
+  expect of_progress(plan, histogram_of([5, 5, 5, 1600]))
+    == "4 of 1,000 trials; overruns 1 (25%); p50 below 1,000 ps; p99 below 2,000 ps; p99.9 below 2,000 ps"
+}
+
 test "one trial is never rounded away" {
   expect percent(1, 3) == "33%"
   expect percent(1, 999) == "0.1%"

@@ -90,10 +90,22 @@ fn run_workers(study: Study, plan: Plan) {
   })
 }
 
-// If it's canceled, it returns the results so far.
-pub fn run(study: Study, plan: Plan) -> Snapshot {
+// Calls `watch` with the results so far after each `interval`. If the sweep is canceled, it returns
+// the results of the trials that completed.
+pub fn run(
+  study: Study,
+  plan: Plan,
+  interval: Duration,
+  watch: concurrent fn(Snapshot),
+) -> Snapshot {
   with Board = Scoreboard.new(study, plan) {
-    run_workers(study, plan)
+    tasks.cancel_when(
+      () => run_workers(study, plan),
+      () => {
+        while tasks.sleep(interval) is :woke { watch(Board.snapshot()) }
+      },
+    )
+
     Board.snapshot()
   }
 }

@@ -17,6 +17,10 @@ fn expect_results_of(snapshot: Snapshot, study: Study, sweep_seed: u64, trials: 
   }
 }
 
+fn run_unwatched(study: Study, plan: Plan) -> Snapshot {
+  run(study, plan, forever, _ => {})
+}
+
 fn totals_agree() -> Bool {
   Snapshot { histogram, worst } = Board.snapshot()
   var above_budget = 0
@@ -38,7 +42,7 @@ fn contended_board(plan: Plan) -> Scoreboard {
 test "the results are those of running the trials in order, for any number of workers" {
   // A batch of the sample is 1,366 trials.
   plan = Plan { seed: 7, trials: each(1, 1366, 1367, 5000), workers: each(1, 3, 256) }
-  expect_results_of(run(ocxo(), plan), ocxo(), plan.seed, plan.trials)
+  expect_results_of(run_unwatched(ocxo(), plan), ocxo(), plan.seed, plan.trials)
 }
 
 test "however the workers interleave, the totals agree at every step and the results are the same" {
@@ -68,7 +72,26 @@ test "a sweep that's stopped has the results of a shorter one" {
   }
 }
 
+shared port Watcher = Sightings { add, all }
+
+type Sightings { snapshots: List<Snapshot> = [] }
+
+fn Sightings.add(edit self, snapshot: Snapshot) { @snapshots.push(snapshot) }
+fn Sightings.all(self) -> List<Snapshot> { @snapshots }
+
+test "a watcher sees results that grow, and changes nothing" with Watcher = Sightings {} {
+  plan = Plan { seed: 7, trials: 10_000, workers: 2 }
+  expect_results_of(run(ocxo(), plan, 0s, each => Watcher.add(each)), ocxo(), 7, plan.trials)
+
+  seen = Watcher.all().map(snapshot => snapshot.histogram.trials)
+  expect seen.is_sorted() and seen.any(trials => 0 < trials < plan.trials)
+}
+
 test "a trial that can't be recorded fails the sweep" {
   absurd = Study { ..ocxo(), frequency_error_ppb: Spread { sigma: 5e10 } }
-  expect run(absurd, Plan { seed: 7, trials: 5000, workers: 3 }) fails trial.ErrorTooLarge {}
+  expect run_unwatched(absurd, Plan {
+    seed: 7,
+    trials: 5000,
+    workers: 3,
+  }) fails trial.ErrorTooLarge {}
 }

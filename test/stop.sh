@@ -9,9 +9,11 @@ stop_by() {
   expected_code=$2
   code=0
   timeout --foreground --preserve-status --kill-after 60 --signal "$signal" 2 \
-    "$PROGRAM" sweep "$study" --trials 9223372036854775807 --workers 2 > stopped || code=$?
+    "$PROGRAM" sweep "$study" --trials 9223372036854775807 --workers 2 --progress 100ms \
+    > stopped 2> progress || code=$?
   [ "$code" = "$expected_code" ] || { echo "$signal: exit code $code"; exit 1; }
   grep -q '^trials .*, stopped early$' stopped
+  grep -q ' trials; overruns ' progress
 
   completed=$(awk '$1 == "trials" { gsub(",", "", $2); print $2 }' stopped)
   "$PROGRAM" sweep "$study" --trials "$completed" > shorter
