@@ -20,9 +20,13 @@ expect_text() {
 
 study=$(dirname "$0")/../examples/ocxo.json
 
-# A full-size sweep gives the same report on every core as on one.
 expect_exit 0 "$PROGRAM" sweep "$study"
 expect_text out 'trials      500,000'
+
+# This pins what a seed draws. A separate simulation of 8 million trials gave 8.00%.
+expect_text out 'overruns    40,006 (8.0012%)'
+
+# A full-size sweep gives the same report on every core as on one.
 mv out swept
 expect_exit 0 "$PROGRAM" sweep "$study" --workers 1
 diff swept out
