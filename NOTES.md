@@ -13,3 +13,14 @@
 5. No trial that broke the budget is passed, even if it broke it only for a moment, and none that kept it is failed.
 6. The trials that are listed as the worst are the worst, and a listed seed reruns that very trial.
 7. If I stop a sweep partway, I get the results of the trials that completed, with none lost or counted twice.
+
+## Other rules that a user would notice
+- A trial's worst error is rounded to the nearest picosecond before it's compared with the budget.
+- Among trials with equal errors, the one with the lower index is listed first. Indexes start at 0.
+- The sweep's seed is 1 unless it's given, so running the same command again repeats its results.
+- A seed reruns its trial only with the same holdover, terms and profiles, in the same order. The budget and the edges can change.
+- A study with an unknown field is refused. So is a profile that ends before the holdover does, as guessing the rest could make a part look better.
+- A time error of 2^63 ps (106 days) or more fails the whole sweep, with no report.
+- SIGTERM and SIGHUP stop a sweep as Ctrl-C does. A second Ctrl-C, or a minute's wait for the report, ends it outright.
+- A sweep that's stopped before any trial completes has no overrun fraction, percentiles or histogram.
+- Percentages have enough places to show a single trial, and any bucket with a trial in it has a mark.
