@@ -31,6 +31,21 @@ test "a sweep's report has the odds, the percentiles, the buckets and the worst 
     """
 }
 
+// With one trial in each bucket, a percentile that's off by a single trial names another edge.
+test "each percentile is the one that its label names" {
+  var histogram = Histogram.new(5000, List.filled_by(10_001, edge => edge))
+  for error in 0..10_000 { histogram.add(error) }
+  whole = Plan { ..plan, trials: 10_000 }
+  expect of_sweep(whole, Snapshot { histogram, worst: [] }).lines()[4..8] == [
+    "p50         below 5,000 ps",
+    "p99         below 9,900 ps",
+    "p99.9       below 9,990 ps",
+    "",
+  ]
+  expect of_progress(whole, histogram)
+    .ends_with("; p50 below 5,000 ps; p99 below 9,900 ps; p99.9 below 9,990 ps")
+}
+
 test "a sweep that's stopped before its first trial gives no odds" {
   expect of_sweep(plan, Snapshot { histogram: histogram_of([]), worst: [] }) == """
     sweep seed  9
