@@ -32,7 +32,7 @@ A study is a JSON file, such as [examples/ocxo.json](examples/ocxo.json).
 | `aging_ppb_per_day` | The aging rate |
 | `temperature_ppb_per_c` | The temperature coefficient |
 | `profiles` | Each has a `name`, and `readings` of `[whole seconds, degrees Celsius]` from 0 to the end of the holdover or beyond. The temperature moves in a straight line between readings |
-| `bucket_edges_ps` | Optional. By default there's an edge at each tenth of the budget up to twice it, and at 2.5, 3, 4, 5 and 10 times it. A percentile is always an edge, so give closer edges for a finer answer. There are always edges at 0 and at the budget plus 1 ps |
+| `bucket_edges_ps` | Optional. By default there's an edge at each tenth of the budget up to twice it, apart from the budget itself, and at 2.5, 3, 4, 5 and 10 times it, each rounded down. A percentile is always an edge, so give closer edges for a finer answer. There are always edges at 0 and at the budget plus 1 ps |
 
 The three terms are normal distributions, written as `{ "mean": 0.008, "sigma": 0.006 }`, where either number is 0 if it's left out. Each trial draws the three terms and one of the profiles, which are equally likely. Its clock starts on time, and at time t its frequency error is
 

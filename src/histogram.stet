@@ -19,6 +19,7 @@ pub type Histogram {
 }
   claim @counts.size == @edges.size and @first_overrun_bucket < @edges.size
   claim @edges[0] == 0 and @edges.is_sorted()
+  claim every i in 1..@edges.size { @edges[i - 1] != @edges[i] }
 
   // No bucket has errors on both sides of the budget.
   claim @edges[@first_overrun_bucket] == @budget + 1
@@ -38,6 +39,9 @@ spec fn Histogram.covered_by(self, edge: Int) -> Int { @errors.count(error => er
 // and one just above the budget.
 pub fn Histogram.new(budget: Budget, wanted_edges: [Picoseconds]) -> Histogram {
   claim result.budget == budget and result.trials == 0
+  claim every edge: Picoseconds {
+    result.edges.has(edge) == (edge == 0 or edge == budget + 1 or wanted_edges.has(edge))
+  }
 
   var edges: List<Picoseconds> = [0, budget + 1]
   edges.extend(wanted_edges)

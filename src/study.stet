@@ -36,13 +36,44 @@ const default_edge_percents: List<Int> = [
   110, 120, 130, 140, 150, 160, 170, 180, 190, 200, 250, 300, 400, 500, 1000,
 ]
 
+// These are the edges that README.md lists, stated apart from the table above.
+spec fn is_default_percent(percent: Int) -> Bool {
+  (10 <= percent <= 200 and percent % 10 == 0 and percent != 100)
+    or percent is 250 | 300 | 400 | 500 | 1000
+}
+
+spec fn is_default_edge(budget: Int, edge: Int) -> Bool {
+  any percent: Int {
+    is_default_percent(percent) and edge == budget * percent / 100
+  }
+}
+
 // An edge that's too large for an Int is left out, as no recorded error could reach it.
-fn default_edges(budget: Budget) -> List<Picoseconds> {
-  default_edge_percents.filter_map(percent => Picoseconds.of(i128(budget) * percent / 100))
+fn edges_at(budget: Budget, percents: [Int]) -> List<Picoseconds> {
+  claim every edge: Picoseconds {
+    result.has(edge) == any percent in percents { edge == budget * percent / 100 }
+  }
+
+  percents.filter_map(percent => Picoseconds.of(i128(budget) * percent / 100))
+}
+
+spec fn Study.has_edge(self, edge: Picoseconds) -> Bool {
+  if edge == 0 or edge == @budget_ps + 1 { return true }
+  if @bucket_edges_ps is some(own) { own.has(edge) } else { is_default_edge(@budget_ps, edge) }
+}
+
+// True if the histogram has this study's budget, all of its edges and no others.
+pub spec fn Study.fits(self, histogram: Histogram) -> Bool {
+  histogram.budget == @budget_ps
+    and every edge: Picoseconds { histogram.edges.has(edge) == @has_edge(edge) }
 }
 
 pub fn Study.empty_histogram(self) -> Histogram {
-  claim result.budget == @budget_ps and result.trials == 0
+  claim @fits(result) and result.trials == 0
 
-  Histogram.new(@budget_ps, @bucket_edges_ps else default_edges(@budget_ps))
+  prove every percent: Int {
+    default_edge_percents.has(percent) == is_default_percent(percent)
+  }
+
+  Histogram.new(@budget_ps, @bucket_edges_ps else edges_at(@budget_ps, default_edge_percents))
 }

@@ -42,9 +42,19 @@ test "the study's own edges replace the default ones" {
 
 test "the default edges are fractions of the budget" {
   edges = Study { ..ocxo(), budget_ps: 1000, bucket_edges_ps: none }.empty_histogram().edges
-  expect edges.first_items(5) == [0, 100, 200, 300, 400]
-  expect edges[9..12] == [900, 1001, 1100]
-  expect edges.last() == 10_000
+  expect edges == [
+    0, 100, 200, 300, 400, 500, 600, 700, 800, 900, 1001,
+    1100, 1200, 1300, 1400, 1500, 1600, 1700, 1800, 1900, 2000, 2500, 3000, 4000, 5000, 10_000,
+  ]
+}
+
+test "a default edge is rounded down, so those of a tiny budget merge" {
+  expect Study { ..ocxo(), budget_ps: 3, bucket_edges_ps: none }.empty_histogram().edges
+    == [0, 1, 2, 3, 4, 5, 6, 7, 9, 12, 15, 30]
+}
+
+test "an empty list of edges doesn't bring back the default ones" {
+  expect Study { ..ocxo(), bucket_edges_ps: [] }.empty_histogram().edges == [0, 1_500_001]
 }
 
 test "every budget has default edges, none of them repeated" (budget: Budget) {
