@@ -15,7 +15,7 @@ pub type Histogram {
   pub readonly trials: Count = 0,
   pub readonly overruns: Count = 0,
   pub readonly first_overrun_bucket: Size,
-  errors: ProofOnly<List<Picoseconds>> = proof_only([]),  // Every error that has been added.
+  pub readonly errors: ProofOnly<List<Picoseconds>> = proof_only([]),  // Every one that was added.
 }
   claim @counts.size == @edges.size and @first_overrun_bucket < @edges.size
   claim @edges[0] == 0 and @edges.is_sorted()
@@ -30,6 +30,7 @@ pub type Histogram {
 
   // The counts describe the errors that were added.
   claim @errors.size == @trials
+  claim @errors.count(error => error > @budget) == @overruns
   claim every i in 0..@edges.size { @counts[..i].sum() == @covered_by(@edges[i]) }
 
 // An edge covers the trials whose errors are below it.
@@ -85,6 +86,21 @@ pub fn Histogram.add(edit self, error: Picoseconds) {
   @counts[bucket] += 1
   if bucket >= @first_overrun_bucket { @overruns += 1 }
   @errors = proof_only(@errors + [error])
+}
+
+// The order of arrival can't change a histogram's counts.
+pub proof fn order_is_ignored(a: Histogram, b: Histogram) {
+  require a.budget == b.budget and a.edges == b.edges and is_permutation(a.errors, b.errors)
+  claim a.trials == b.trials and a.overruns == b.overruns and a.counts == b.counts
+
+  permutation_size(a.errors, b.errors)
+  prove every edge in a.edges { a.covered_by(edge) == b.covered_by(edge) }
+  prove every i in 0..=a.edges.size { a.counts[..i].sum() == b.counts[..i].sum() }
+  prove every i in 0..a.edges.size { a.counts[i] == b.counts[i] } by {
+    prove a.counts[..i + 1].sum() == b.counts[..i + 1].sum()
+  }
+
+  prove a.first_overrun_bucket == b.first_overrun_bucket
 }
 
 // A fraction in thousandths, so that the 99.9th percentile is exact.
