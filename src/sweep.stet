@@ -61,7 +61,19 @@ fn Scoreboard.snapshot(self) -> Snapshot {
   Snapshot { histogram: @histogram, worst: @worst.listed }
 }
 
+// True if the outcome has the seed of its index, and the error that a rerun of that seed gives.
+spec fn is_genuine(outcome: Outcome, study: Study, sweep_seed: u64) -> Bool {
+  outcome.seed == trial.seed_of(sweep_seed, outcome.index)
+    and trial.run(study, outcome.seed) returns rerun
+    and outcome.error == rerun.error
+}
+
 fn run_batch(study: Study, sweep_seed: u64, batch: Batch) -> List<Outcome> uses nothing {
+  claim if succeeds {
+    result.map(outcome => outcome.index) == range_list(batch.start, batch.end)
+      and every outcome in result { is_genuine(outcome, study, sweep_seed) }
+  }
+
   List.filled_by(batch.end - batch.start, offset => {
     index = batch.start + offset
     seed = trial.seed_of(sweep_seed, index)
