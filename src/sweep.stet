@@ -29,9 +29,20 @@ type Scoreboard {
 }
   claim 0 <= @handed_out <= @planned
 
-locked port Board = Scoreboard { next_batch, count, rank, snapshot }
+  // The histogram and the worst list are always of the same trials.
+  claim @histogram.errors == @worst.seen.map(outcome => outcome.error)
+  claim every method {
+    @planned == old @planned
+      and @histogram.budget == old @histogram.budget
+      and @histogram.edges == old @histogram.edges
+  }
+
+locked port Board = Scoreboard { next_batch, add, snapshot }
 
 fn Scoreboard.new(study: Study, plan: Plan) -> Scoreboard {
+  claim study.fits(result.histogram) and result.worst.seen == []
+  claim result.planned == plan.trials and result.handed_out == 0
+
   longest = study.profiles.map(profile => profile.readings.size).max() else panic("no profiles")
   Scoreboard {
     histogram: study.empty_histogram(),
@@ -48,16 +59,24 @@ fn Scoreboard.next_batch(edit self) -> Batch? {
     old @handed_out == @planned and @handed_out == @planned
   }
 
+  claim @worst.seen == old @worst.seen
+
   if @handed_out == @planned { return none }
   start = @handed_out
   @handed_out += min(@batch_size, @planned - start)
   Batch { start, end: @handed_out }
 }
 
-fn Scoreboard.count(edit self, outcome: Outcome) { @histogram.add(outcome.error) }
-fn Scoreboard.rank(edit self, outcome: Outcome) { @worst.add(outcome) }
+fn Scoreboard.add(edit self, outcome: Outcome) {
+  claim @worst.seen == old @worst.seen + [outcome] and @handed_out == old @handed_out
+
+  @histogram.add(outcome.error)
+  @worst.add(outcome)
+}
 
 fn Scoreboard.snapshot(self) -> Snapshot {
+  claim identical(result.histogram, @histogram) and result.worst == @worst.listed
+
   Snapshot { histogram: @histogram, worst: @worst.listed }
 }
 
@@ -81,14 +100,12 @@ fn run_batch(study: Study, sweep_seed: u64, batch: Batch) -> List<Outcome> uses 
   })
 }
 
-// No snapshot can find a trial in the histogram that hasn't been ranked yet. The block also takes
-// the lock once for the whole batch.
+// The block takes the lock once for the whole batch, so no snapshot finds a part of one.
 fn record(outcomes: [Outcome]) {
+  claim Board.add.calls.map(call => call.args.outcome) == outcomes
+
   atomic Board {
-    for outcome in outcomes {
-      Board.count(outcome)
-      Board.rank(outcome)
-    }
+    for outcome in outcomes { Board.add(outcome) }
   }
 }
 

@@ -53,6 +53,18 @@ test "however the workers interleave, the totals agree at every step and the res
   }
 }
 
+test "no snapshot has only a part of a batch" {
+  plan = Plan { seed: 7, trials: 12, workers: 3 }
+  with Board = contended_board(plan) {
+    always(
+      () => Board.snapshot().histogram.trials % 2 == 0,
+      () => simulate(only: [], () => run_workers(ocxo(), plan)),
+    )
+
+    expect Board.snapshot().histogram.trials == 12
+  }
+}
+
 test "a sweep that's stopped has the results of a shorter one" {
   plan = Plan { seed: 7, trials: Int.max_value(), workers: 3 }
   stop_after = each(0, 1, 15)
