@@ -18,7 +18,7 @@ pub data Plan { seed: u64, trials: Positive, workers: Workers }
 pub data Snapshot { histogram: Histogram, worst: List<Outcome> }
 
 // The trials whose indexes are in `start..end`.
-data Batch { start: Int, end: Int }
+data Batch { start: Int, end: Int } where 0 <= start < end
 
 type Scoreboard {
   histogram: Histogram,
@@ -109,14 +109,33 @@ fn record(outcomes: [Outcome]) {
   }
 }
 
+spec fn indexes_in(handed: Batch?) -> [Int] {
+  if handed is some(batch) { range_list(batch.start, batch.end) } else { [] }
+}
+
+// True if the trials that have been recorded are those that have been handed out, each once.
+spec fn has_recorded_its_batches() -> Bool {
+  Board.add.calls.map(call => call.args.outcome.index)
+    == Board.next_batch.calls.flat_map(call => indexes_in(call.result else none))
+}
+
 // A worker that's canceled finishes the batch that it has, so the completed trials are always the
 // first ones, with no gaps.
+fn work(study: Study, sweep_seed: u64) {
+  claim if succeeds { has_recorded_its_batches() }
+
+  while tasks.yield_now() and Board.next_batch() is some(batch) {
+    invariant has_recorded_its_batches()
+
+    record(run_batch(study, sweep_seed, batch))
+  }
+}
+
 fn run_workers(study: Study, plan: Plan) {
-  cores.each(plan.workers, _ => {
-    while tasks.yield_now() and Board.next_batch() is some(batch) {
-      record(run_batch(study, plan.seed, batch))
-    }
-  })
+  claim before Board.add(outcome) { is_genuine(outcome, study, plan.seed) }
+  claim if succeeds { work.calls.size == plan.workers }
+
+  cores.each(plan.workers, _ => work(study, plan.seed))
 }
 
 // Calls `watch` with the results so far after each `interval`. If the sweep is canceled, it returns
