@@ -40,6 +40,12 @@ fn print(text: Str) -> u8 {
 }
 
 fn run_sweep(path: Path, options: SweepOptions) -> u8 {
+  claim before sweep.run(_, its_plan) {
+    its_plan.seed == options.seed
+      and its_plan.trials == options.trials
+      and if options.workers is some(workers) { its_plan.workers == workers }
+  }
+
   described = study.parse(io.read(path))
   plan = sweep.Plan {
     seed: options.seed,

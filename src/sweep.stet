@@ -131,12 +131,7 @@ fn work(study: Study, sweep_seed: u64) {
   }
 }
 
-fn run_workers(study: Study, plan: Plan) {
-  claim before Board.add(outcome) { is_genuine(outcome, study, plan.seed) }
-  claim if succeeds { work.calls.size == plan.workers }
-
-  cores.each(plan.workers, _ => work(study, plan.seed))
-}
+fn run_workers(study: Study, plan: Plan) { cores.each(plan.workers, _ => work(study, plan.seed)) }
 
 // Calls `watch` with the results so far after each `interval`. If the sweep is canceled, it returns
 // the results of the trials that completed.
@@ -146,6 +141,13 @@ pub fn run(
   interval: Duration,
   watch: concurrent fn(Snapshot),
 ) -> Snapshot {
+  claim before Scoreboard.new(its_study, its_plan) {
+    identical(its_study, study) and its_plan == plan
+  }
+
+  claim before Board.add(outcome) { is_genuine(outcome, study, plan.seed) }
+  claim if succeeds { work.calls.size == plan.workers }
+
   with Board = Scoreboard.new(study, plan) {
     tasks.cancel_when(
       () => run_workers(study, plan),
@@ -156,4 +158,51 @@ pub fn run(
 
     Board.snapshot()
   }
+}
+
+// `Scoreboard.new` and `run` claim this of the scoreboard that a sweep makes, and of what's added.
+spec fn Scoreboard.is_of(self, study: Study, sweep_seed: u64) -> Bool {
+  study.fits(@histogram) and every outcome in @worst.seen { is_genuine(outcome, study, sweep_seed) }
+}
+
+spec fn Scoreboard.indexes(self) -> [Int] { @worst.seen.map(outcome => outcome.index) }
+
+// Whoever ran the trials, and in whatever order, the same indexes give the same results.
+pub proof fn results_depend_only_on_indexes(
+  a: Scoreboard,
+  b: Scoreboard,
+  study: Study,
+  sweep_seed: u64,
+) {
+  require a.is_of(study, sweep_seed) and b.is_of(study, sweep_seed)
+  require is_permutation(a.indexes(), b.indexes())
+  claim a.histogram.edges == b.histogram.edges and a.histogram.counts == b.histogram.counts
+  claim a.histogram.overruns == b.histogram.overruns and a.worst.listed == b.worst.listed
+
+  same_members_sorted(a.histogram.edges, b.histogram.edges, (x, y) => x < y)
+  prove every x in a.worst.seen + b.worst.seen {
+    every y in a.worst.seen + b.worst.seen {
+      if x.index == y.index { x == y }
+    }
+  }
+
+  prove every x in a.worst.seen + b.worst.seen {
+    a.worst.seen.count_of(x) == b.worst.seen.count_of(x)
+  } by {
+    permutation_count_of(a.indexes(), b.indexes(), x.index)
+    counts_by_index(a.worst.seen, x)
+    counts_by_index(b.worst.seen, x)
+  }
+
+  permutation_map(a.worst.seen, b.worst.seen, outcome => outcome.error)
+  histogram.order_is_ignored(a.histogram, b.histogram)
+  worst.order_is_ignored(a.worst, b.worst)
+}
+
+proof fn counts_by_index(outcomes: [Outcome], wanted: Outcome) {
+  require every outcome in outcomes {
+    if outcome.index == wanted.index { outcome == wanted }
+  }
+
+  claim outcomes.count_of(wanted) == outcomes.map(outcome => outcome.index).count_of(wanted.index)
 }
