@@ -1,15 +1,24 @@
+import ./profile { Profile }
 import ./samples { ocxo }
 import ./study { Spread }
 
-// The plain model: runs the trials one after another, and counts and sorts them afterward.
-fn expect_results_of(snapshot: Snapshot, study: Study, sweep_seed: u64, trials: Size) {
-  outcomes = List.filled_by(trials, index => {
+fn outcomes_of(study: Study, sweep_seed: u64, trials: Size) -> List<Outcome> {
+  List.filled_by(trials, index => {
     seed = trial.seed_of(sweep_seed, index)
     Outcome { index, seed, error: trial.run(study, seed).error }
   })
+}
 
+// The plain model: runs the trials one after another, and counts and sorts them afterward.
+fn expect_results_of(snapshot: Snapshot, study: Study, sweep_seed: u64, trials: Size) {
+  expect_tally_of(snapshot, study, outcomes_of(study, sweep_seed, trials))
+}
+
+fn expect_tally_of(snapshot: Snapshot, study: Study, outcomes: [Outcome]) {
   expect snapshot.worst == outcomes.sorted_by(outcome => -outcome.error).first_items(10)
-  expect snapshot.histogram.trials == trials
+  expect snapshot.histogram.budget == study.budget_ps
+  expect snapshot.histogram.edges == study.empty_histogram().edges
+  expect snapshot.histogram.trials == outcomes.size
   expect snapshot.histogram.overruns == outcomes.count(outcome => outcome.error > study.budget_ps)
   for bucket, low in snapshot.histogram.edges {
     high = snapshot.histogram.edges.get(bucket + 1) else Int.max_value()
@@ -97,6 +106,55 @@ test "a watcher sees results that grow, and changes nothing" with Watcher = Sigh
 
   seen = Watcher.all().map(snapshot => snapshot.histogram.trials)
   expect seen.is_sorted() and seen.any(trials => 0 < trials < plan.trials)
+}
+
+test "with one worker, each snapshot has the results of a shorter sweep"
+    with Watcher = Sightings {} {
+  study = study_with_tiny_batches()
+  _ = run(study, Plan { seed: 7, trials: 40, workers: 1 }, 0s, each => Watcher.add(each))
+
+  expect Watcher.all().any(snapshot => 10 < snapshot.histogram.trials < 40)
+  for snapshot in Watcher.all() {
+    expect_results_of(snapshot, study, 7, snapshot.histogram.trials)
+  }
+}
+
+// Its batches have two trials, since a profile has 2,048 readings. They're still quick to run, as
+// nearly all of those come after the holdover.
+fn study_with_tiny_batches() -> Study {
+  readings = List.filled_by(2048, day => (day * 86_400, F64(20 + day % 2)))
+  Study { ..ocxo(), profiles: ocxo().profiles + [Profile { name: "long", readings }] }
+}
+
+test "each snapshot that a watcher sees has the results of the trials in it" {
+  plan = Plan { seed: 7, trials: 24, workers: 3 }
+  outcomes = outcomes_of(study_with_tiny_batches(), plan.seed, plan.trials)
+
+  // Each trial gets a bucket of its own, so a snapshot's counts show which trials are in it.
+  errors = outcomes.map(outcome => outcome.error)
+  expect Set.of(errors).size == plan.trials
+  study = Study { ..study_with_tiny_batches(), bucket_edges_ps: errors }
+
+  with Watcher = Sightings {} {
+    last = simulate(only: [], () => run(study, plan, 0s, each => Watcher.add(each)))
+    expect_tally_of(last, study, outcomes)
+
+    var earlier = Set<Int>()
+    for snapshot in Watcher.all() {
+      counted = outcomes.filter(outcome => {
+        bucket = snapshot.histogram.edges.find(outcome.error) else panic("an edge is missing")
+        snapshot.histogram.counts[bucket] > 0
+      })
+
+      expect_tally_of(snapshot, study, counted)
+      indexes = Set.of(counted.map(outcome => outcome.index))
+      expect indexes.has_all(earlier)
+
+      // The only gaps are the batches that the other two workers still have.
+      expect (indexes.keys().max() else 0) + 1 - indexes.size <= 4
+      earlier = indexes
+    }
+  }
 }
 
 test "a trial that can't be recorded fails the sweep" {
