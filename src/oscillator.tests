@@ -43,6 +43,11 @@ test "an error that peaks between two readings is found, though it's gone by the
   expect peak_of(steady, day, frequency: 1, aging: -2).is_about(21_600_000, 43_200)
 }
 
+test "a peak between two later readings is timed from the start of the holdover" {
+  readings: List<Reading> = [(0, 25), (1000, 25), (day, 25)]
+  expect peak_of(readings, day, frequency: -1, aging: 2).is_about(21_600_000, 43_200)
+}
+
 test "what a profile says about the time after the holdover is ignored" {
   expect peak_of([(0, 20), (100, 30), (200, 90)], 50, temperature: 1).is_about(125_000, 50)
 }

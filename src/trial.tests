@@ -1,3 +1,5 @@
+import ./histogram { Budget }
+import ./profile { Profile }
 import ./samples { ocxo }
 import ./study { Spread }
 
@@ -24,13 +26,59 @@ test "the error is rounded to the nearest picosecond" {
   expect run(frequency_study(Spread { mean: -5e-8 }), 7).error == 4  // 4.32
 }
 
+test "a trial ends with the holdover, though its profile goes on" (seed: u64) {
+  trial = run(Study { ..frequency_study(Spread { mean: 1 }), holdover_seconds: 100 }, seed)
+  expect trial.error == 100_000 and trial.at_seconds == 100
+}
+
+test "a trial keeps an error that peaks partway, though it's gone by the end" (seed: u64) {
+  study = Study { ..frequency_study(Spread { mean: 1 }), aging_ppb_per_day: Spread { mean: -2 } }
+  trial = run(study, seed)
+  expect trial.error == 21_600_000 and trial.at_seconds.is_near(43_200, 0.001)
+}
+
+test "a trial runs in the profile that it names, and any profile may be drawn" {
+  // Profile n warms by n degrees in a second, which gains 500 ps for each degree.
+  study = Study {
+    ..frequency_study(Spread {}),
+    holdover_seconds: 1,
+    temperature_ppb_per_c: Spread { mean: 1 },
+    profiles: List.filled_by(20, n => Profile { name: "{n}", readings: [(0, 0), (1, F64(n))] }),
+  }
+
+  trials = trials_of(study, 400)
+  expect trials.all(trial => trial.error == 500 * trial.profile_index)
+  expect Set.of(trials.map(trial => trial.profile_index)).size == 20
+}
+
+test "an error is recorded up to 2^63 ps" {
+  // 2^63 ps in a day is 1.06752e11 ppb.
+  expect run(frequency_study(Spread { mean: 1.0675e11 }), 7).error / 1_000_000 == 9_223_200_000_000
+  expect run(frequency_study(Spread { mean: 1.0676e11 }), 7) fails ErrorTooLarge {}
+}
+
 test "an error that doesn't fit in an Int fails the trial" {
   expect run(frequency_study(Spread { mean: each(1e12, 1e308) }), 7) fails ErrorTooLarge {}
+}
+
+test "a seed reruns its trial with another budget and other edges" (
+  seed: u64,
+  budget_ps: Budget,
+  bucket_edges_ps: List<Picoseconds>?,
+) {
+  expect run(Study { ..ocxo(), budget_ps, bucket_edges_ps }, seed) == run(ocxo(), seed)
 }
 
 test "sweeps with neighboring seeds share no trials" {
   seeds = List.filled_by(2000, n => seed_of(u64(n / 1000), n % 1000))
   expect Set.of(seeds).size == 2000
+}
+
+// The two sets may overlap, since all sweeps draw from one cycle of seeds. For example, trial 2^60
+// of sweep 0 is trial 0 of sweep 2^62.
+test "every bit of the sweep's seed and of the index changes a trial's seed" {
+  expect Set.of(List.filled_by(64, bit => seed_of(u64(1) << bit, 0)) + [seed_of(0, 0)]).size == 65
+  expect Set.of(List.filled_by(62, bit => seed_of(0, 1 << bit)) + [seed_of(0, 0)]).size == 63
 }
 
 // The tolerances here are about four standard errors of 20,000 trials.
