@@ -55,7 +55,9 @@ fn run_sweep(path: Path, options: SweepOptions) -> u8 {
 
   (exit_code, received) = sockets.until_signal([:int, :term, :hup], time_to_stop, () => {
     results = sweep.run(described, plan, options.progress else forever, snapshot => {
-      io.print_error(report.of_progress(plan, snapshot.histogram))
+      // Unlike a print, this gives up soon after a signal if nobody is reading, so the report isn't
+      // lost behind it.
+      Log.line(system.unquoted_line(report.of_progress(plan, snapshot.histogram)))
     })
 
     tasks.uncanceled(forever, () => print(report.of_sweep(plan, results)))
