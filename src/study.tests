@@ -34,6 +34,22 @@ test "a profile has to cover the holdover, in order" {
     == `"profiles[1]": each reading has to be later than the one before`
   expect refusal("[86400, 25]", "[86399, 25]")
     == `every profile needs a reading at or after holdover_seconds`
+  expect refusal("[86400, 20]", "[86399, 20]")
+    == `every profile needs a reading at or after holdover_seconds`
+  expect refusal("43200", "86401")
+    == `"profiles[1]": each reading has to be later than the one before`
+}
+
+test "a study needs a profile" {
+  (_, some(rest)) = ocxo_json.cut_text(`"profiles": [`) else panic("the sample has no profiles")
+  (profiles, _) = rest.cut_text("\n  ],")
+  expect refusal(profiles, "") == `"profiles": needs at least one profile`
+}
+
+test "a number that isn't finite is refused" {
+  word = each(`"NaN"`, `"Infinity"`)
+  expect refusal(`"mean": 0.01`, `"mean": ` + word)
+    == `"aging_ppb_per_day.mean": must be a finite number`
 }
 
 test "the study's own edges replace the default ones" {
