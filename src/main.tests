@@ -100,8 +100,9 @@ test "a study that can't be used is reported" with scenarios {
 }
 
 test "a report that nobody reads is an error" with scenarios {
+  command = each("trial ocxo.json 1", "sweep ocxo.json --trials 5")
   with_tool(() => {
-    process = start_command("trial ocxo.json 1")
+    process = start_command(command)
     process.close_output()
     expect process.wait_for_exit(1m) == 3
   })

@@ -1,3 +1,6 @@
+import ./oscillator { Oscillator }
+import ./samples { ocxo }
+
 fn histogram_of(errors: [Int]) -> Histogram {
   var histogram = Histogram.new(1500, [1000, 2000, 3000])
   for error in errors { histogram.add(error) }
@@ -5,6 +8,26 @@ fn histogram_of(errors: [Int]) -> Histogram {
 }
 
 const plan = Plan { seed: 9, trials: 1000, workers: 1 }
+
+test "a trial's report names its own profile, and the time of its peak" {
+  oscillator = Oscillator {
+    frequency_error_ppb: 0.001,
+    aging_ppb_per_day: -0.002,
+    temperature_ppb_per_c: 0.003,
+  }
+
+  trial = Trial { seed: 5, oscillator, profile_index: 1, error: 1_500_001, at_seconds: 1234.4 }
+  expect of_trial(ocxo(), trial) == """
+    seed                     5
+    profile                  warm day
+    frequency error          0.001000000 ppb
+    aging                    -0.002000000 ppb/day
+    temperature coefficient  0.003000000 ppb/C
+    worst error              1,500,001 ps at 1234 s
+    budget                   1,500,000 ps, overrun
+
+    """
+}
 
 test "a sweep's report has the odds, the percentiles, the buckets and the worst trials" {
   errors = List.filled(600, 999) + List.filled(389, 1500) + List.filled(9, 1501) + [3000, 4000]
@@ -59,6 +82,16 @@ test "a sweep that's stopped before its first trial gives no odds" {
     """
 }
 
+test "a sweep that's a single trial short says that it was stopped" {
+  report = of_sweep(plan, Snapshot { histogram: histogram_of(List.filled(999, 5)), worst: [] })
+  expect report.lines()[1] == "trials      999 of 1,000, stopped early"
+}
+
+test "a listed trial's error, index and seed are printed in full" (outcome: Outcome) {
+  expect worst_trials([outcome]).replace(",", "").lines()[1].words().list()
+    == ["{outcome.error}", "{outcome.index}", "{outcome.seed}"]
+}
+
 test "progress fits on one line" {
   expect of_progress(plan, histogram_of([5, 5, 5, 1600]))
     == "4 of 1,000 trials; overruns 1 (25%); p50 below 1,000 ps; p99 below 2,000 ps; p99.9 below 2,000 ps"
@@ -69,4 +102,11 @@ test "one trial is never rounded away" {
   expect percent(1, 999) == "0.1%"
   expect percent(1, 500_000) == "0.0002%"
   expect percent(999_999_998, 999_999_999) == "99.9999999%"
+}
+
+// A sweep of 10^14 trials would take over a month.
+test "a single trial shows, however long the sweep is" {
+  trials = 10.pow(each(1..=14)) - each(0, 1)
+  expect percent(1, trials) != percent(0, trials)
+  expect percent(trials - 1, trials) != percent(trials, trials)
 }

@@ -25,3 +25,7 @@ done < lines | diff lines -
 "$PROGRAM" sweep "$study" --trials 20000000 > unwatched 2> quiet
 diff watched unwatched
 diff /dev/null quiet
+
+# Nor is there any before the first interval has passed.
+"$PROGRAM" sweep "$study" --trials 20000000 --progress 1h > unwatched 2> quiet
+diff /dev/null quiet

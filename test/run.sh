@@ -26,6 +26,13 @@ expect_text out 'trials      500,000'
 # This pins what a seed draws. A separate simulation of 8 million trials gave 8.00%.
 expect_text out 'overruns    40,006 (8.0012%)'
 
+# README.md shows these too.
+expect_text out 'p50         below 600,000 ps'
+expect_text out 'p99         below 2,250,000 ps'
+expect_text out 'p99.9       below 3,000,000 ps'
+grep -A 1 'trial seed' out > worst
+expect_text worst ' 10879834009027984434'
+
 # A full-size sweep gives the same report on every core as on one.
 mv out swept
 expect_exit 0 "$PROGRAM" sweep "$study" --workers 1
