@@ -93,14 +93,11 @@ pub proof fn order_is_ignored(a: Histogram, b: Histogram) {
   require a.budget == b.budget and a.edges == b.edges and is_permutation(a.errors, b.errors)
   claim a.trials == b.trials and a.overruns == b.overruns and a.counts == b.counts
 
-  permutation_size(a.errors, b.errors)
   prove every edge in a.edges { a.covered_by(edge) == b.covered_by(edge) }
   prove every i in 0..=a.edges.size { a.counts[..i].sum() == b.counts[..i].sum() }
   prove every i in 0..a.edges.size { a.counts[i] == b.counts[i] } by {
     prove a.counts[..i + 1].sum() == b.counts[..i + 1].sum()
   }
-
-  prove a.first_overrun_bucket == b.first_overrun_bucket
 }
 
 // A fraction in thousandths, so that the 99.9th percentile is exact.

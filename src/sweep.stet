@@ -125,8 +125,6 @@ fn work(study: Study, sweep_seed: u64) {
   claim if succeeds { has_recorded_its_batches() }
 
   while tasks.yield_now() and Board.next_batch() is some(batch) {
-    invariant has_recorded_its_batches()
-
     record(run_batch(study, sweep_seed, batch))
   }
 }
@@ -180,12 +178,9 @@ pub proof fn results_depend_only_on_indexes(
   claim a.histogram.overruns == b.histogram.overruns and a.worst.listed == b.worst.listed
 
   same_members_sorted(a.histogram.edges, b.histogram.edges, (x, y) => x < y)
-  prove every x in a.worst.seen + b.worst.seen {
-    every y in a.worst.seen + b.worst.seen {
-      if x.index == y.index { x == y }
-    }
-  }
 
+  // An index decides its outcome, so both boards have the same outcomes.
+  prove worst.has_one_per_index(a.worst.seen + b.worst.seen)
   prove every x in a.worst.seen + b.worst.seen {
     a.worst.seen.count_of(x) == b.worst.seen.count_of(x)
   } by {

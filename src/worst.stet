@@ -50,33 +50,26 @@ pub fn Worst.add(edit self, outcome: Outcome) {
   }
 }
 
-// The order of arrival can't change the list, as long as an index names just one outcome.
-pub proof fn order_is_ignored(a: Worst, b: Worst) {
-  require is_permutation(a.seen, b.seen)
-  require every x in a.seen {
-    every y in a.seen {
+pub spec fn has_one_per_index(outcomes: [Outcome]) -> Bool {
+  every x in outcomes {
+    every y in outcomes {
       if x.index == y.index { x == y }
     }
   }
+}
 
+// The order of arrival can't change the list, as long as an index names just one outcome.
+pub proof fn order_is_ignored(a: Worst, b: Worst) {
+  require is_permutation(a.seen, b.seen)
+  require has_one_per_index(a.seen)
   claim a.listed == b.listed
-
-  permutation_size(a.seen, b.seen)
-  prove every x: Outcome { a.seen.count_of(x) == b.seen.count_of(x) } by {
-    permutation_count_of(a.seen, b.seen, x)
-  }
 
   agree_up_to(a, b, a.listed.size)
 }
 
 proof fn agree_up_to(a: Worst, b: Worst, size: Int) {
   require every x: Outcome { a.seen.count_of(x) == b.seen.count_of(x) }
-  require every x in a.seen {
-    every y in a.seen {
-      if x.index == y.index { x == y }
-    }
-  }
-
+  require has_one_per_index(a.seen)
   require 0 <= size <= a.listed.size == b.listed.size
   claim a.listed[..size] == b.listed[..size]
 
