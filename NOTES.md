@@ -22,6 +22,7 @@
 - A study with an unknown field is refused. So is a profile that ends before the holdover does, as guessing the rest could make a part look better.
 - A time error of 2^63 ps (106 days) or more fails the whole sweep, with no report.
 - SIGTERM and SIGHUP stop a sweep as Ctrl-C does. A second Ctrl-C, or a minute's wait for the report, ends it outright.
+- With several workers, a line of progress leaves out the trials that are still running, so it may differ from a sweep of that many trials.
 - If nobody reads what `--progress` prints, the sweep can't finish until someone does. A signal still gets its report, about 5 s later.
 - A sweep that's stopped before any trial completes has no overrun fraction, percentiles or histogram.
-- Percentages have enough places to show a single trial, and any bucket with a trial in it has a mark.
+- Percentages have enough places to show a single trial, in a sweep of up to 10^14, and any bucket with a trial in it has a mark.

@@ -41,16 +41,29 @@ The three terms are normal distributions, written as `{ "mean": 0.008, "sigma": 
 There's no step size to choose. A trial steps from one reading to the next, exactly apart from floating-point rounding, and finds a peak that lies between them. On four cores, 500,000 trials take 0.02 s for the example, and 36 s with a reading for every second of a day.
 
 ## What's proved, and what's tested
-Proved, for any budget, edges and time errors:
+Proved of the tallies, for any budget, edges and time errors:
+- A new histogram has the study's budget, and its edges or else the default ones above. It has edges at 0 and at the budget plus 1 ps, and no others.
 - In every histogram, and so in every snapshot, the buckets add up to the trials, and the overruns are the total of the buckets above the budget.
 - Adding a time error counts it in the one bucket that it falls in, and in no other. It counts as an overrun exactly when it's more than the budget.
-- A percentile is the lowest edge that at least that fraction of the errors are below. It's "at least" the last edge only if there's no such edge.
-- The list of worst trials is in order, and no trial that's left off it has a larger error than one on it.
+- A percentile is the lowest edge that at least that fraction of the errors are below. It's "at least" the last edge only if there's no such edge. That the report asks for the fraction on each label is only tested.
+- The list of worst trials has the ten worst that were recorded, or all of them if there are fewer, in order. A tie goes to the lower index, even for tenth place, and a trial that's recorded once is never listed twice.
+- The histogram and that list are always of the same trials.
+
+Proved of the steps of a sweep:
+- It's planned with the `--seed`, `--trials` and `--workers` that were given, and unless it fails, it runs that many workers.
 - Each batch of trials that's handed to a worker starts where the last one ended, until all are handed out.
+- Unless a trial fails, a worker records each trial that it's handed once, and no others, even if it's stopped. Recording a trial counts it once and ranks it once.
+- Each trial that's recorded has the seed of its index, and the error that a rerun of that seed gives.
+- Two tallies of the same trials of a sweep have the same buckets, overruns and worst list, in whatever order the trials were recorded.
 
 The compiler also checks that a trial can reach nothing but its study and its seed, and that its seed comes only from the sweep's seed and its index.
 
+The proofs stop at one worker, or one step on the shared tally, and trust Stet's threads and locks. They say nothing about whether a trial's time error is right. A count that overflowed would end the program at run time, and not wrap.
+
 Only tested:
-- That workers record each trial once, so that the results are the same on any number of them, and after a stop. Simulations vary their order and check the totals at every step, and a script stops the built program by each signal.
-- The time errors themselves, against worked examples and a model that takes tiny steps, and the distributions of the draws.
-- Reading the study, the printed reports, and that a printed seed reruns its trial.
+- That the steps add up to a whole sweep: the workers go on until they're stopped or no trials are left, and the results are those of running the trials in order, on any number of workers and after a stop. Simulations vary their order, and check the totals at every step.
+- That each snapshot for `--progress` has the results of the trials in it.
+- That each worker has a thread of its own, and that by default there's one for each core. That script needs /proc, and nothing checks how much faster the threads make a sweep.
+- That each signal gets a whole report from the built program, and that Ctrl-C does even if the report is read late or the progress is never read.
+- The time errors themselves, against worked examples and a model that takes tiny steps, the distributions of the draws, and that the budget and the edges don't change a trial.
+- Reading the study and the command line, the printed reports, and that a printed seed reruns its trial.
