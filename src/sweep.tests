@@ -1,3 +1,4 @@
+import sim
 import ./profile { Profile }
 import ./samples { ocxo }
 import ./study { Spread }
@@ -77,6 +78,9 @@ test "no snapshot has only a part of a batch" {
 test "a sweep that's stopped has the results of a shorter one" {
   plan = Plan { seed: 7, trials: Int.max_value(), workers: 3 }
   stop_after = each(0, 1, 15)
+
+  // The sweep is endless, so a simulation would take a very late stop for a hang.
+  sim.set_max_delay(100us)
   with Board = contended_board(plan) {
     always(totals_agree, () => simulate(only: [], () => {
       tasks.cancel_when(
@@ -135,8 +139,13 @@ test "each snapshot that a watcher sees has the results of the trials in it" {
   expect Set.of(errors).size == plan.trials
   study = Study { ..study_with_tiny_batches(), bucket_edges_ps: errors }
 
+  // A watcher that never rests sees the most. But it would look thousands of times while a worker
+  // is resumed late, which a simulation takes for a hang, so it only gets short delays.
+  interval = each(0s, 1ms)
+  if interval == 0s { sim.set_max_delay(50us) }
+
   with Watcher = Sightings {} {
-    last = simulate(only: [], () => run(study, plan, 0s, each => Watcher.add(each)))
+    last = simulate(only: [], () => run(study, plan, interval, each => Watcher.add(each)))
     expect_tally_of(last, study, outcomes)
 
     var earlier = Set<Int>()
