@@ -94,6 +94,9 @@ test "a sweep that's stopped has the results of a shorter one" {
     stopped = Board.snapshot()
     expect stopped.histogram.trials >= stop_after
     expect_results_of(stopped, ocxo(), plan.seed, stopped.histogram.trials)
+
+    // Every trial that was handed out has been recorded.
+    expect Board.next_batch()?.start == stopped.histogram.trials
   }
 }
 
