@@ -110,3 +110,10 @@ test "a single trial shows, however long the sweep is" {
   expect percent(1, trials) != percent(0, trials)
   expect percent(trials - 1, trials) != percent(trials, trials)
 }
+
+test "98 trials of 99 aren't shown as the 99% that p99 needs" {
+  histogram = histogram_of(List.filled(98, 5) + [1600])
+  lines = of_sweep(Plan { ..plan, trials: 99 }, Snapshot { histogram, worst: [] }).lines()
+  expect lines[5] == "p99         below 2,000 ps"
+  expect lines[9].words().first_where(word => word.ends_with("%")) == "98%"
+}
