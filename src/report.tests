@@ -117,3 +117,35 @@ test "98 trials of 99 aren't shown as the 99% that p99 needs" {
   expect lines[5] == "p99         below 2,000 ps"
   expect lines[9].words().first_where(word => word.ends_with("%")) == "98%"
 }
+
+// Reads a percentage of up to four places, such as "(99.9%)", as parts per million.
+fn printed_share(word: Str) -> Int {
+  (whole, fraction) = word.trim_prefix("(").cut('%').0.cut('.')
+  (whole + (fraction else "").pad_end(4, '0')).to_int() else panic("not a percentage: {word}")
+}
+
+type Trials = Int where 1 <= it <= 1200
+
+// Each trial has a bucket of its own, so the table has every count from 1 to all of them.
+test "the printed shares agree with the percentiles, and never flatter the part" (
+  trials: Trials,
+  budget: Trials,
+) {
+  var histogram = Histogram.new(budget, List.filled_by(trials + 1, edge => edge))
+  for error in 0..trials { histogram.add(error) }
+  report = of_sweep(Plan { ..plan, trials }, Snapshot { histogram, worst: [] }).replace(",", "")
+  rows = report.lines().map(line => line.words().list())
+  shares = rows[9..9 + trials].map(row => printed_share(row[3]))
+
+  for (line, level) in [(4, 500_000), (5, 990_000), (6, 999_000)] {
+    first_to_cover = shares.find_where(share => share >= level) else panic("no row has 100%")
+    expect rows[line][1..] == ["below", rows[9 + first_to_cover][1], "ps"]
+  }
+
+  // No share is more than the truth, or as little as that of a trial fewer.
+  for error, share in shares {
+    expect error * 1_000_000 < share * trials <= (error + 1) * 1_000_000
+  }
+
+  expect printed_share(rows[3][2]) + shares[min(budget, trials - 1)] == 1_000_000
+}
