@@ -25,4 +25,5 @@
 - With several workers, a line of progress leaves out the trials that are still running, so it may differ from a sweep of that many trials.
 - If nobody reads what `--progress` prints, the sweep can't finish until someone does. A signal still gets its report, about 5 s later.
 - A sweep that's stopped before any trial completes has no overrun fraction, percentiles or histogram.
-- Percentages have enough places to show a single trial, in a sweep of up to 10^14, and any bucket with a trial in it has a mark.
+- Percentages have enough places to show a single trial, and any bucket with a trial in it has a mark.
+- Percentages are rounded against the part, so they agree with the percentiles: overruns up, and the cumulative column down. One overrun in 999 trials is 0.2%, as it misses 0.1%.

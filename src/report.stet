@@ -32,17 +32,20 @@ pub fn of_trial(study: Study, trial: Trial) -> Text {
   )
 }
 
-// It has enough places to show a single trial, so one overrun is never rounded to 0%.
-fn percent(count: Int, trials: Int) -> Text {
-  require trials > 0
+// It has enough places to show a single trial. Round it against the part, or a share that just
+// misses a percentile's level would seem to reach it.
+fn percent(count: Int, trials: Int, rounding: Round) -> Text {
+  require trials > 0 and 0 <= count <= trials
 
   places = max("{trials}".size - 2, 0)
-  "{(F64(count) * 100 / F64(trials)).to_fixed(places)}%"
+  scale = i128(10.pow(places))
+  scaled = (100 * scale).mul_div(count, trials, rounding) else never
+  if places == 0 { "{scaled}%" } else { "{scaled / scale}.{Int(scaled % scale).zero_pad(places)}%" }
 }
 
 fn overruns(histogram: Histogram) -> Text {
   if histogram.trials == 0 { return "0" }
-  "{histogram.overruns.with_commas()} ({percent(histogram.overruns, histogram.trials)})"
+  "{histogram.overruns.with_commas()} ({percent(histogram.overruns, histogram.trials, :up)})"
 }
 
 fn percentile(histogram: Histogram, level: Level) -> Text {
@@ -85,7 +88,7 @@ fn buckets(histogram: Histogram) -> Text {
       histogram.edges[bucket].with_commas(),
       histogram.edges.get(bucket + 1).map(edge => edge.with_commas()) else "-",
       count.with_commas(),
-      percent(covered, histogram.trials),
+      percent(covered, histogram.trials, :down),
       bar(count, tallest, if bucket < histogram.first_overrun_bucket { "#" } else { "!" }),
     ])
   }

@@ -98,17 +98,18 @@ test "progress fits on one line" {
 }
 
 test "one trial is never rounded away" {
-  expect percent(1, 3) == "33%"
-  expect percent(1, 999) == "0.1%"
-  expect percent(1, 500_000) == "0.0002%"
-  expect percent(999_999_998, 999_999_999) == "99.9999999%"
+  expect percent(1, 3, :down) == "33%" and percent(1, 3, :up) == "34%"
+  expect percent(1, 999, :down) == "0.1%" and percent(1, 999, :up) == "0.2%"
+  expect percent(1, 500_000, each(:down, :up)) == "0.0002%"
+  expect percent(999_999_998, 999_999_999, :down) == "99.9999998%"
+  expect percent(999_999_998, 999_999_999, :up) == "99.9999999%"
 }
 
-// A sweep of 10^14 trials would take over a month.
 test "a single trial shows, however long the sweep is" {
-  trials = 10.pow(each(1..=14)) - each(0, 1)
-  expect percent(1, trials) != percent(0, trials)
-  expect percent(trials - 1, trials) != percent(trials, trials)
+  trials = each(List.filled_by(18, n => 10.pow(n + 1)) + [Int.max_value()]) - each(0, 1)
+  rounding: Round = each(:down, :up)
+  expect percent(1, trials, rounding) != percent(0, trials, rounding)
+  expect percent(trials - 1, trials, rounding) != percent(trials, trials, rounding)
 }
 
 test "98 trials of 99 aren't shown as the 99% that p99 needs" {
