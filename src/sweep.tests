@@ -177,3 +177,11 @@ test "a trial that can't be recorded fails the sweep" {
     workers: 3,
   }) fails trial.ErrorTooLarge {}
 }
+
+test "readings after the holdover don't shrink a batch" {
+  year = List.filled_by(8761, hour => (hour * 3600, F64(20 + hour % 5)))
+  plan = Plan { seed: 7, trials: 500_000, workers: 4 }
+  logged = Study { ..ocxo(), profiles: [Profile { name: "log", readings: year }] }
+  trimmed = Study { ..ocxo(), profiles: [Profile { name: "log", readings: year[..25] }] }
+  expect Scoreboard.new(logged, plan).batch_size == Scoreboard.new(trimmed, plan).batch_size
+}
