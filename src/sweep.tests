@@ -185,3 +185,32 @@ test "readings after the holdover don't shrink a batch" {
   trimmed = Study { ..ocxo(), profiles: [Profile { name: "log", readings: year[..25] }] }
   expect Scoreboard.new(logged, plan).batch_size == Scoreboard.new(trimmed, plan).batch_size
 }
+
+type Readings = Int where 1 <= it <= 1000
+
+// Its name is the number of steps that it takes in a day. `later` readings are from then on.
+fn profile_of(steps: Size, later: Size) -> Profile {
+  times = List.filled_by(steps, n => n) + List.filled_by(later, n => 86_400 + n)
+  Profile { name: "{steps}", readings: times.map(time => (time, F64(20 + time % 2))) }
+}
+
+// Too little work in a batch leaves the workers waiting for the lock, and too much delays a stop.
+test "whatever the profiles are, a batch takes some thousands of steps" (
+  shapes: [(Readings, Readings); 3],
+  short_profiles: u8,
+) {
+  profiles = shapes.map(((steps, later)) => profile_of(steps, later))
+    + List.filled(short_profiles % 16, profile_of(1, 1))
+  study = Study { ..ocxo(), profiles }
+  var board = Scoreboard.new(study, Plan { seed: 7, trials: Int.max_value(), workers: 1 })
+  var steps = 0
+  for _ in 0..10 {
+    batch = board.next_batch() else panic("the sweep is endless")
+    for index in batch.start..batch.end {
+      drawn = profiles[trial.run(study, trial.seed_of(7, index)).profile_index]
+      steps += drawn.name.to_int() else panic("not a count of steps")
+    }
+  }
+
+  expect 1000 <= steps / 10 <= 10_000
+}
