@@ -16,3 +16,8 @@ pub data Profile { name: Text, readings: List<Reading> }
 pub Profile is Json
 
 pub fn Profile.lasts_for(self, seconds: Int) -> Bool { @readings[@readings.size - 1].0 >= seconds }
+
+// A trial takes one step from each reading that's before the end of its holdover.
+pub fn Profile.steps_in(self, seconds: Int) -> Int {
+  @readings.count(reading => reading.0 < seconds)
+}

@@ -7,7 +7,7 @@ import ./trial
 import ./worst { Outcome, Worst }
 
 // This is enough work to make locking rare, and little enough to share evenly and stop promptly.
-const readings_per_batch = 4096
+const steps_per_batch = 4096
 
 pub type Positive = Int where it >= 1
 pub type Workers = Int where 1 <= it <= 256  // The runtime can't start more.
@@ -43,11 +43,12 @@ fn Scoreboard.new(study: Study, plan: Plan) -> Scoreboard {
   claim study.fits(result.histogram) and result.worst.seen == []
   claim result.planned == plan.trials and result.handed_out == 0
 
-  longest = study.profiles.map(profile => profile.readings.size).max() else panic("no profiles")
+  // The profiles are equally likely, so a trial takes the mean of their steps.
+  all_steps = study.profiles.sum(profile => profile.steps_in(study.holdover_seconds))
   Scoreboard {
     histogram: study.empty_histogram(),
     planned: plan.trials,
-    batch_size: readings_per_batch.ceil_div(longest),
+    batch_size: (steps_per_batch * study.profiles.size).ceil_div(all_steps),
   }
 }
 

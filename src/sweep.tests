@@ -50,8 +50,8 @@ fn contended_board(plan: Plan) -> Scoreboard {
 }
 
 test "the results are those of running the trials in order, for any number of workers" {
-  // A batch of the sample is 1,366 trials.
-  plan = Plan { seed: 7, trials: each(1, 1366, 1367, 5000), workers: each(1, 3, 256) }
+  // A batch of the sample is 2,731 trials.
+  plan = Plan { seed: 7, trials: each(1, 2731, 2732, 9000), workers: each(1, 3, 256) }
   expect_results_of(run_unwatched(ocxo(), plan), ocxo(), plan.seed, plan.trials)
 }
 
@@ -126,11 +126,15 @@ test "with one worker, each snapshot has the results of a shorter sweep"
   }
 }
 
-// Its batches have two trials, since a profile has 2,048 readings. They're still quick to run, as
-// nearly all of those come after the holdover.
+// Its name is the number of steps that it takes in a day. `later` readings are from then on.
+fn profile_of(steps: Size, later: Size) -> Profile {
+  times = List.filled_by(steps, n => n) + List.filled_by(later, n => 86_400 + n)
+  Profile { name: "{steps}", readings: times.map(time => (time, F64(20 + time % 2))) }
+}
+
+// Its batches have two trials, since its three profiles take 2,048 steps on average.
 fn study_with_tiny_batches() -> Study {
-  readings = List.filled_by(2048, day => (day * 86_400, F64(20 + day % 2)))
-  Study { ..ocxo(), profiles: ocxo().profiles + [Profile { name: "long", readings }] }
+  Study { ..ocxo(), profiles: ocxo().profiles + [profile_of(6141, 1)] }
 }
 
 test "each snapshot that a watcher sees has the results of the trials in it" {
@@ -187,12 +191,6 @@ test "readings after the holdover don't shrink a batch" {
 }
 
 type Readings = Int where 1 <= it <= 1000
-
-// Its name is the number of steps that it takes in a day. `later` readings are from then on.
-fn profile_of(steps: Size, later: Size) -> Profile {
-  times = List.filled_by(steps, n => n) + List.filled_by(later, n => 86_400 + n)
-  Profile { name: "{steps}", readings: times.map(time => (time, F64(20 + time % 2))) }
-}
 
 // Too little work in a batch leaves the workers waiting for the lock, and too much delays a stop.
 test "whatever the profiles are, a batch takes some thousands of steps" (
