@@ -2,9 +2,11 @@
 # Stops sweeps whose output is read late or not at all.
 set -eu
 
-# It has enough edges that its report doesn't fit in a pipe.
-sed "s/\"budget_ps\"/\"bucket_edges_ps\": [$(seq -s , 1000 1000 5000000)], &/" \
-  "$(dirname "$0")/../examples/ocxo.json" > study.json
+# It has enough edges that its report doesn't fit in a pipe, which the runtime enlarges to 1 MB.
+{
+  echo "{ \"bucket_edges_ps\": [$(seq -s , 100 100 5000000)],"
+  sed 1d "$(dirname "$0")/../examples/ocxo.json"
+} > study.json
 
 # Presses Ctrl-C after 2 s, and kills the sweep if it's still running 30 s later.
 interrupted="timeout --foreground --preserve-status --kill-after 30 --signal INT 2"
@@ -29,8 +31,9 @@ $interrupted "$PROGRAM" $endless --progress 1us > stopped 2> unread || echo $? >
 expect_whole_report "unread progress"
 
 rm code
-{ $interrupted "$PROGRAM" $endless || echo $? > code; } | { sleep 6; cat > stopped; }
+{ $interrupted "$PROGRAM" $endless || echo $? > code; } | { sleep 9; cat > stopped; }
 expect_whole_report "a slow reader"
+[ "$(wc -c < stopped)" -gt 2000000 ] || { echo "the report is too short to fill a pipe"; exit 1; }
 
 # The outer timeout's signal is passed on as a second Ctrl-C, which ends the wait for a reader.
 rm code
