@@ -53,6 +53,7 @@ Proved of the steps of a sweep:
 - It's planned with the `--seed`, `--trials` and `--workers` that were given, and unless it fails, it runs that many workers.
 - Each batch of trials that's handed to a worker starts where the last one ended, until all are handed out.
 - Unless a trial fails, a worker records each trial that it's handed once, and no others, even if it's stopped. Recording a trial counts it once and ranks it once.
+- Unless a trial fails, a worker only ends once it's told to stop or no trials are left.
 - Each trial that's recorded has the seed of its index, and the error that a rerun of that seed gives.
 - Two tallies of the same trials of a sweep have the same buckets, overruns and worst list, in whatever order the trials were recorded.
 
@@ -61,7 +62,7 @@ The compiler also checks that a trial can reach nothing but its study and its se
 The proofs stop at one worker, or one step on the shared tally, and trust Stet's threads and locks. They say nothing about whether a trial's time error is right. A count that overflowed would end the program at run time, and not wrap.
 
 Only tested:
-- That the steps add up to a whole sweep: the workers go on until they're stopped or no trials are left, and the results are those of running the trials in order, on any number of workers and after a stop. Simulations vary their order, and check the totals at every step.
+- That the steps add up to a whole sweep: the workers are only told to stop if the sweep is, and the results are those of running the trials in order, on any number of workers and after a stop. Simulations vary their order, and check the totals at every step.
 - That each snapshot for `--progress` has the results of the trials in it.
 - That each worker has a thread of its own, and that by default there's one for each core. That script needs /proc, and nothing checks how much faster the threads make a sweep.
 - That each signal gets a whole report from the built program, and that Ctrl-C does even if the report is read late or the progress is never read.

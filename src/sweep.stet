@@ -120,12 +120,18 @@ spec fn has_recorded_its_batches() -> Bool {
     == Board.next_batch.calls.flat_map(call => indexes_in(call.result else none))
 }
 
+// This also gives the watcher its turn.
+fn is_stopped() -> Bool { not tasks.yield_now() }
+
 // A worker that's canceled finishes the batch that it has, so the completed trials are always the
 // first ones, with no gaps.
 fn work(study: Study, sweep_seed: u64) {
   claim if succeeds { has_recorded_its_batches() }
 
-  while tasks.yield_now() and Board.next_batch() is some(batch) {
+  // It only gives up if it's stopped, or if no trials are left.
+  claim if succeeds { is_stopped returned true or Board.next_batch returned none }
+
+  while not is_stopped() and Board.next_batch() is some(batch) {
     record(run_batch(study, sweep_seed, batch))
   }
 }
