@@ -19,7 +19,7 @@ The first sweep's report begins:
 
 Press Ctrl-C to stop a sweep partway. You get the report for the trials that completed, which has the same results as a sweep of just that many. `--progress` prints the results so far to standard error.
 
-It exits with 0 after a report, whatever the odds, or by the signal that stopped the sweep. 1 means that a time error was too large to record, 2 a bad option or study, and 3 that the report couldn't be written.
+It exits with 0 after a report, whatever the odds, or by the signal that stopped the sweep. 1 means that a time error was too large to record, 2 a bad option or study, and 3 that the report couldn't be written. A stopped sweep ends by its signal even then, and says on standard error that the report is incomplete.
 
 ## The study
 A study is a JSON file, such as [examples/ocxo.json](examples/ocxo.json).
@@ -64,7 +64,9 @@ The proofs stop at one worker, or one step on the shared tally, and trust Stet's
 Only tested:
 - That the steps add up to a whole sweep: the workers are only told to stop if the sweep is, and the results are those of running the trials in order, on any number of workers and after a stop. Simulations vary their order, and check the totals at every step.
 - That each snapshot for `--progress` has the results of the trials in it.
-- That each worker has a thread of its own, and that by default there's one for each core. That script needs /proc, and nothing checks how much faster the threads make a sweep.
+- That each worker has a thread of its own, and that by default there's one for each core. That script needs /proc.
+- That a batch has some thousands of steps, whatever the profiles are, so that workers seldom wait for each other. Nothing times the threads, and with a million buckets more of them don't help.
 - That each signal gets a whole report from the built program, and that Ctrl-C does even if the report is read late or the progress is never read.
 - The time errors themselves, against worked examples and a model that takes tiny steps, the distributions of the draws, and that the budget and the edges don't change a trial.
+- That the printed percentages agree with the printed percentiles.
 - Reading the study and the command line, the printed reports, and that a printed seed reruns its trial.
