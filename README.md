@@ -21,6 +21,8 @@ Press Ctrl-C to stop a sweep partway. You get the report for the trials that com
 
 It exits with 0 after a report, whatever the odds, or by the signal that stopped the sweep. 1 means that a time error was too large to record, 2 a bad option or study, and 3 that the report couldn't be written. A stopped sweep ends by its signal even then, and says on standard error that the report is incomplete.
 
+A saved seed may rerun slightly differently after an upgrade. The last digits of a random draw can change between releases of Stet, which could move a time error by a picosecond.
+
 ## The study
 A study is a JSON file, such as [examples/ocxo.json](examples/ocxo.json).
 
