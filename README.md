@@ -17,6 +17,8 @@ The first sweep's report begins:
     p99         below 2,250,000 ps
     p99.9       below 3,000,000 ps
 
+`trial` prints what one trial drew and its worst error. Its last line, `holds for`, is the longest holdover that the trial wouldn't overrun, in whole seconds and up to the study's own.
+
 Press Ctrl-C to stop a sweep partway. You get the report for the trials that completed, which has the same results as a sweep of just that many. `--progress` prints the results so far to standard error.
 
 It exits with 0 after a report, whatever the odds, or by the signal that stopped the sweep. 1 means that a time error was too large to record, 2 a bad option or study, and 3 that the report couldn't be written. A stopped sweep ends by its signal even then, and says on standard error that the report is incomplete.

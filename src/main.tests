@@ -38,12 +38,51 @@ test "a trial prints what it drew and how it ended" with scenarios {
     temperature coefficient  0.500000000 ppb/C
     worst error              5,000 ps at 5 s
     budget                   5,000 ps, held
+    holds for                5 s
 
     """
   with_tool(() => {
     expect run_command("trial on-budget.json 18446744073709551615")
       == CommandResult { stdout: expected }
-    expect run_command("trial over-budget.json 1").stdout.ends_with("4,999 ps, overrun\n")
+    expect run_command("trial over-budget.json 1").stdout
+      .ends_with("4,999 ps, overrun\nholds for                4 s\n")
+  })
+}
+
+// The study's terms have no spread, and all but the frequency error may be left at 0.
+fn exact_study(budget: Int, seconds: Int, frequency: F64, profiles: Str, per_c: F64 = 0) -> Text {
+  """
+    \{
+      "budget_ps": {budget},
+      "holdover_seconds": {seconds},
+      "frequency_error_ppb": \{ "mean": {frequency} },
+      "aging_ppb_per_day": \{},
+      "temperature_ppb_per_c": \{ "mean": {per_c} },
+      "profiles": [{profiles}]
+    }
+    """
+}
+
+const bench = `{ "name": "bench", "readings": [[0, 25], [100, 25]] }`
+
+fn with_study(study: Str, scene: fn()) {
+  scenarios.run(main, autostart: false, files: [("study.json", study.bytes)], scene)
+}
+
+test "a slow clock holds until it's late by the whole budget" with scenarios {
+  expected = """
+    seed                     5
+    profile                  bench
+    frequency error          -1.000000000 ppb
+    aging                    0.000000000 ppb/day
+    temperature coefficient  0.000000000 ppb/C
+    worst error              100,000 ps at 100 s
+    budget                   60,000 ps, overrun
+    holds for                60 s
+
+    """
+  with_study(exact_study(60_000, 100, -1, bench), () => {
+    expect run_command("trial study.json 5") == CommandResult { stdout: expected }
   })
 }
 

@@ -1,5 +1,6 @@
 // Steps one oscillator through a holdover, and finds its worst time error.
-import ./profile { Profile }
+import ./histogram { Budget, Picoseconds }
+import ./profile { Profile, Reading }
 
 const seconds_per_day = 86_400.0
 
@@ -34,35 +35,85 @@ fn Peak.include(edit self, state: State, at_seconds: F64) {
   if picoseconds > @picoseconds { self = Peak { picoseconds, at_seconds } }
 }
 
-// Takes one step from each of the profile's readings to the next. The clock starts on time, and
-// the temperature only matters by how far it has moved from the first reading.
-pub fn Oscillator.hold_over(self, profile: Profile, holdover_seconds: Int) -> Peak {
-  require profile.lasts_for(holdover_seconds)
+// Returns the error to the nearest picosecond, or none if that's too large for an Int.
+pub fn Peak.error(self) -> Picoseconds? { @picoseconds.round().to_int(low: 0) }
 
-  var state = State {
+fn Peak.is_within(self, budget: Budget) -> Bool { @error() is some(error) and error <= budget }
+
+// A clock partway through a holdover, with its worst error so far.
+data Run { state: State, peak: Peak }
+
+// The clock starts on time.
+fn Oscillator.start(self) -> Run {
+  state = State {
     frequency: @frequency_error_ppb * picoseconds_per_ppb,
     aging: @aging_ppb_per_day * picoseconds_per_ppb / seconds_per_day,
   }
 
-  var peak = Peak { picoseconds: 0, at_seconds: 0 }
-  for i in 1..profile.readings.size {
-    (start, start_celsius) = profile.readings[i - 1]
-    (end, end_celsius) = profile.readings[i]
-    if start >= holdover_seconds { break }
-    celsius_per_second = (end_celsius - start_celsius) / F64(end - start)
-    thermal_drift = @temperature_ppb_per_c * picoseconds_per_ppb * celsius_per_second
-    seconds = F64(min(end, holdover_seconds) - start)
-    next = state.after(seconds, thermal_drift)
+  Run { state, peak: Peak { picoseconds: 0, at_seconds: 0 } }
+}
 
-    // Where the frequency passes through zero the phase turns back, so it may peak inside a step.
-    if (state.frequency < 0) != (next.frequency < 0) {
-      turn = -state.frequency / (state.aging + thermal_drift)
-      peak.include(state.after(turn, thermal_drift), F64(start) + turn)
-    }
+// Takes a run from one reading to the next, or to the end of the holdover if that's sooner. The
+// temperature only matters by how far it has moved from the first reading.
+inline fn Oscillator.step(
+  self,
+  run: Run,
+  from: Reading,
+  to: Reading,
+  holdover_seconds: Int,
+) -> Run {
+  (start, start_celsius) = from
+  (end, end_celsius) = to
+  celsius_per_second = (end_celsius - start_celsius) / F64(end - start)
+  thermal_drift = @temperature_ppb_per_c * picoseconds_per_ppb * celsius_per_second
+  seconds = F64(min(end, holdover_seconds) - start)
+  next = run.state.after(seconds, thermal_drift)
+  var peak = run.peak
 
-    peak.include(next, F64(start) + seconds)
-    state = next
+  // Where the frequency passes through zero the phase turns back, so it may peak inside a step.
+  if (run.state.frequency < 0) != (next.frequency < 0) {
+    turn = -run.state.frequency / (run.state.aging + thermal_drift)
+    peak.include(run.state.after(turn, thermal_drift), F64(start) + turn)
   }
 
-  peak
+  peak.include(next, F64(start) + seconds)
+  Run { state: next, peak }
+}
+
+// Takes one step from each of the profile's readings to the next.
+pub fn Oscillator.hold_over(self, profile: Profile, holdover_seconds: Int) -> Peak {
+  require profile.lasts_for(holdover_seconds)
+
+  var run = @start()
+  for i in 1..profile.readings.size {
+    (from, to) = (profile.readings[i - 1], profile.readings[i])
+    if from.0 >= holdover_seconds { break }
+    run = @step(run, from, to, holdover_seconds)
+  }
+
+  run.peak
+}
+
+// Returns the longest holdover, up to `holdover_seconds`, whose peak is within the budget. It tries
+// shorter ones by the very steps that `hold_over` would take, since solving for the crossing would
+// round differently, and could be a second out.
+pub fn Oscillator.holds_for(self, profile: Profile, holdover_seconds: Int, budget: Budget) -> Int {
+  require profile.lasts_for(holdover_seconds)
+
+  var run = @start()
+  for i in 1..profile.readings.size {
+    (from, to) = (profile.readings[i - 1], profile.readings[i])
+    if from.0 >= holdover_seconds { break }
+    next = @step(run, from, to, holdover_seconds)
+    if not next.peak.is_within(budget) {
+      seconds = min(to.0, holdover_seconds) - from.0
+      return from.0 + (seconds - 1).partition_point(held => {
+        @step(run, from, to, from.0 + held + 1).peak.is_within(budget)
+      })
+    }
+
+    run = next
+  }
+
+  holdover_seconds
 }

@@ -1,5 +1,3 @@
-import ./profile { Reading }
-
 const day = 86_400
 const steady: List<Reading> = [(0, 25), (day, 25)]
 

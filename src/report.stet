@@ -15,6 +15,7 @@ table Level | label: Str | fraction: Permille {
 }
 
 fn picoseconds(time: Int) -> Text { "{time.with_commas()} ps" }
+fn seconds(time: Int) -> Text { "{time.with_commas()} s" }
 
 pub fn of_trial(study: Study, trial: Trial) -> Text {
   verdict = if trial.error > study.budget_ps { "overrun" } else { "held" }
@@ -27,6 +28,7 @@ pub fn of_trial(study: Study, trial: Trial) -> Text {
       ["temperature coefficient", "{trial.oscillator.temperature_ppb_per_c.to_fixed(9)} ppb/C"],
       ["worst error", "{picoseconds(trial.error)} at {trial.at_seconds.to_fixed(0)} s"],
       ["budget", "{picoseconds(study.budget_ps)}, {verdict}"],
+      ["holds for", seconds(trial.holds_for(study))],
     ],
     [],
   )

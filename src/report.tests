@@ -25,6 +25,7 @@ test "a trial's report names its own profile, and the time of its peak" {
     temperature coefficient  0.003000000 ppb/C
     worst error              1,500,001 ps at 1234 s
     budget                   1,500,000 ps, overrun
+    holds for                56,567 s
 
     """
 }

@@ -32,6 +32,12 @@ pub fn run(study: Study, seed: u64) -> Trial uses nothing {
   }
 
   peak = oscillator.hold_over(study.profiles[profile_index], study.holdover_seconds)
-  error = peak.picoseconds.round().to_int(low: 0) else fail ErrorTooLarge {}
+  error = peak.error() else fail ErrorTooLarge {}
   Trial { seed, oscillator, profile_index, error, at_seconds: peak.at_seconds }
+}
+
+// Returns the longest holdover, up to the study's own, that this trial of it wouldn't overrun.
+pub fn Trial.holds_for(self, study: Study) -> Int uses nothing {
+  if @error <= study.budget_ps { return study.holdover_seconds }
+  @oscillator.holds_for(study.profiles[@profile_index], study.holdover_seconds, study.budget_ps)
 }

@@ -1,5 +1,5 @@
 import ./histogram { Budget }
-import ./profile { Profile }
+import ./profile { Profile, Reading }
 import ./samples { ocxo }
 import ./study { Spread }
 
@@ -35,6 +35,75 @@ test "a trial keeps an error that peaks partway, though it's gone by the end" (s
   study = Study { ..frequency_study(Spread { mean: 1 }), aging_ppb_per_day: Spread { mean: -2 } }
   trial = run(study, seed)
   expect trial.error == 21_600_000 and trial.at_seconds.is_near(43_200, 0.001)
+}
+
+fn holds_for(study: Study, seed: u64 = 7) -> Int { run(study, seed).holds_for(study) }
+
+test "a trial holds until the last second whose error rounds to the budget or less" {
+  fast = frequency_study(Spread { mean: each(1, -1) })
+  expect holds_for(Study { ..fast, budget_ps: 999 }) == 0
+  expect holds_for(Study { ..fast, budget_ps: 1000 }) == 1
+  expect holds_for(Study { ..fast, budget_ps: 86_399_999 }) == 86_399
+  expect holds_for(Study { ..fast, budget_ps: 86_400_000 }) == 86_400
+
+  // It's 1.4 ps out after 14 s, and 1.5 ps after 15 s.
+  expect holds_for(Study { ..frequency_study(Spread { mean: 1e-4 }), budget_ps: 1 }) == 14
+}
+
+test "an error that breaks the budget and comes back has still broken it" {
+  // It's 5,238 ps out after 10 s and after 11 s, and 5,250 ps between them.
+  study = Study {
+    ..frequency_study(Spread { mean: 1 }),
+    budget_ps: 5245,
+    holdover_seconds: 21,
+    temperature_ppb_per_c: Spread { mean: -0.1 },
+    profiles: [Profile { name: "warming", readings: [(0, 20), (21, 40)] }],
+  }
+
+  expect holds_for(study) == 10
+}
+
+test "the longest holdover that a study can have is searched promptly" {
+  study = Study {
+    ..frequency_study(Spread { mean: 1e-9 }),
+    budget_ps: 1,
+    holdover_seconds: Int.max_value(),
+    profiles: [Profile { name: "endless", readings: [(0, 20), (Int.max_value(), 20)] }],
+  }
+
+  expect holds_for(study) == 1_499_999
+}
+
+type Gap = Int where 1 <= it <= 8
+
+// The plain model: reruns the trial with every holdover.
+test "a trial keeps the budget in every holdover up to its time, and in no longer one" (
+  changes: [(Gap, i8); 4],
+  cut_short_by: Gap,
+  share_of_error: u8,
+  seed: u64,
+) {
+  var readings: List<Reading> = [(0, 25)], time = 0
+  for (gap, celsius) in changes {
+    time += gap
+    readings.push((time, F64(celsius)))
+  }
+
+  drawn = Study {
+    ..frequency_study(Spread { sigma: 1 }),
+    holdover_seconds: max(time + 1 - cut_short_by, 1),
+    aging_ppb_per_day: Spread { sigma: 10_000 },
+    temperature_ppb_per_c: Spread { sigma: 0.05 },
+    profiles: [Profile { name: "drawn", readings }],
+  }
+
+  study = Study { ..drawn, budget_ps: 1 + run(drawn, seed).error * share_of_error / 250 }
+  held = holds_for(study, seed)
+  expect 0 <= held <= study.holdover_seconds
+  for seconds in 1..=study.holdover_seconds {
+    error = run(Study { ..study, holdover_seconds: seconds }, seed).error
+    expect (error <= study.budget_ps) == (seconds <= held)
+  }
 }
 
 test "a trial runs in the profile that it names, and any profile may be drawn" {
