@@ -6,7 +6,7 @@ const max_listed = 10
 pub data Outcome { index: Int, seed: u64, error: Picoseconds }
 
 // A tie goes to the earlier trial, so that the list doesn't depend on which finished first.
-fn Outcome.is_worse_than(self, other: Outcome) -> Bool {
+pub fn Outcome.is_worse_than(self, other: Outcome) -> Bool {
   @error > other.error or (@error == other.error and @index < other.index)
 }
 
