@@ -60,7 +60,7 @@ fn run_sweep(path: Path, options: SweepOptions) -> u8 {
       Log.line(system.unquoted_line(report.of_progress(plan, snapshot.histogram)))
     })
 
-    tasks.uncanceled(forever, () => print(report.of_sweep(plan, results)))
+    tasks.uncanceled(forever, () => print(report.of_sweep(plan, results.overall)))
   })
 
   // Ending by the signal tells a shell or a script that the sweep was cut short.

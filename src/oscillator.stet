@@ -36,7 +36,7 @@ fn Peak.include(edit self, state: State, at_seconds: F64) {
 }
 
 // Returns the error to the nearest picosecond, or none if that's too large for an Int.
-pub fn Peak.error(self) -> Picoseconds? { @picoseconds.round().to_int(low: 0) }
+pub inline fn Peak.error(self) -> Picoseconds? { @picoseconds.round().to_int(low: 0) }
 
 fn Peak.is_within(self, budget: Budget) -> Bool { @error() is some(error) and error <= budget }
 

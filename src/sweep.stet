@@ -3,6 +3,7 @@ import cores
 import tasks
 import ./histogram { Histogram }
 import ./study { Study }
+import ./tally { Tally }
 import ./trial
 import ./worst { Outcome, Worst }
 
@@ -12,10 +13,24 @@ const steps_per_batch = 4096
 pub type Positive = Int where it >= 1
 pub type Workers = Int where 1 <= it <= 256  // The runtime can't start more.
 
-pub data Plan { seed: u64, trials: Positive, workers: Workers }
+pub data Plan {
+  seed: u64,
+  trials: Positive,
+  workers: Workers,
+  by_profile: Bool = false,  // Also tally each profile by itself, which takes longer.
+}
 
 // The results at one instant.
 pub data Snapshot { histogram: Histogram, worst: List<Outcome> }
+
+// The results at the end. If the plan is by profile, there's a tally for each of the study's.
+pub data Results { overall: Snapshot, tallies: List<Tally> }
+
+// A trial's profile, and how long it held for.
+data Holding { profile_index: Size, seconds: Int }
+
+// What's recorded of a trial. It only has a holding if the plan is by profile.
+data Entry { outcome: Outcome, holding: Holding? }
 
 // The trials whose indexes are in `start..end`.
 data Batch { start: Int, end: Int } where 0 <= start < end
@@ -23,6 +38,7 @@ data Batch { start: Int, end: Int } where 0 <= start < end
 type Scoreboard {
   histogram: Histogram,
   worst: Worst = Worst.new(),
+  tallies: List<Tally>,
   planned: Positive,
   batch_size: Positive,
   handed_out: Int = 0,
@@ -37,7 +53,7 @@ type Scoreboard {
       and @histogram.edges == old @histogram.edges
   }
 
-locked port Board = Scoreboard { next_batch, add, snapshot }
+locked port Board = Scoreboard { next_batch, add, snapshot, results }
 
 fn Scoreboard.new(study: Study, plan: Plan) -> Scoreboard {
   claim study.fits(result.histogram) and result.worst.seen == []
@@ -47,6 +63,7 @@ fn Scoreboard.new(study: Study, plan: Plan) -> Scoreboard {
   all_steps = study.profiles.sum(profile => profile.steps_in(study.holdover_seconds))
   Scoreboard {
     histogram: study.empty_histogram(),
+    tallies: if plan.by_profile { study.profiles.map(_ => Tally.new(study.budget_ps)) } else { [] },
     planned: plan.trials,
     batch_size: (steps_per_batch * study.profiles.size).ceil_div(all_steps),
   }
@@ -68,11 +85,14 @@ fn Scoreboard.next_batch(edit self) -> Batch? {
   Batch { start, end: @handed_out }
 }
 
-fn Scoreboard.add(edit self, outcome: Outcome) {
-  claim @worst.seen == old @worst.seen + [outcome] and @handed_out == old @handed_out
+fn Scoreboard.add(edit self, entry: Entry) {
+  claim @worst.seen == old @worst.seen + [entry.outcome] and @handed_out == old @handed_out
 
-  @histogram.add(outcome.error)
-  @worst.add(outcome)
+  @histogram.add(entry.outcome.error)
+  @worst.add(entry.outcome)
+  if entry.holding is some(holding) {
+    @tallies[holding.profile_index].add(entry.outcome, holding.seconds)
+  }
 }
 
 fn Scoreboard.snapshot(self) -> Snapshot {
@@ -81,6 +101,9 @@ fn Scoreboard.snapshot(self) -> Snapshot {
   Snapshot { histogram: @histogram, worst: @worst.listed }
 }
 
+// The tallies can be large, so a snapshot for a watcher leaves them out.
+fn Scoreboard.results(self) -> Results { Results { overall: @snapshot(), tallies: @tallies } }
+
 // True if the outcome has the seed of its index, and the error that a rerun of that seed gives.
 spec fn is_genuine(outcome: Outcome, study: Study, sweep_seed: u64) -> Bool {
   outcome.seed == trial.seed_of(sweep_seed, outcome.index)
@@ -88,25 +111,33 @@ spec fn is_genuine(outcome: Outcome, study: Study, sweep_seed: u64) -> Bool {
     and outcome.error == rerun.error
 }
 
-fn run_batch(study: Study, sweep_seed: u64, batch: Batch) -> List<Outcome> uses nothing {
+fn run_batch(study: Study, plan: Plan, batch: Batch) -> List<Entry> uses nothing {
   claim if succeeds {
-    result.map(outcome => outcome.index) == range_list(batch.start, batch.end)
-      and every outcome in result { is_genuine(outcome, study, sweep_seed) }
+    result.map(entry => entry.outcome.index) == range_list(batch.start, batch.end)
+      and every entry in result { is_genuine(entry.outcome, study, plan.seed) }
   }
 
   List.filled_by(batch.end - batch.start, offset => {
     index = batch.start + offset
-    seed = trial.seed_of(sweep_seed, index)
-    Outcome { index, seed, error: trial.run(study, seed).error }
+    seed = trial.seed_of(plan.seed, index)
+    ran = trial.run(study, seed)
+    Entry {
+      outcome: Outcome { index, seed, error: ran.error },
+      holding: if plan.by_profile {
+        Holding { profile_index: ran.profile_index, seconds: ran.holds_for(study) }
+      } else {
+        none
+      },
+    }
   })
 }
 
 // The block takes the lock once for the whole batch, so no snapshot finds a part of one.
-fn record(outcomes: [Outcome]) {
-  claim Board.add.calls.map(call => call.args.outcome) == outcomes
+fn record(entries: [Entry]) {
+  claim Board.add.calls.map(call => call.args.entry) == entries
 
   atomic Board {
-    for outcome in outcomes { Board.add(outcome) }
+    for entry in entries { Board.add(entry) }
   }
 }
 
@@ -116,7 +147,7 @@ spec fn indexes_in(handed: Batch?) -> [Int] {
 
 // True if the trials that have been recorded are those that have been handed out, each once.
 spec fn has_recorded_its_batches() -> Bool {
-  Board.add.calls.map(call => call.args.outcome.index)
+  Board.add.calls.map(call => call.args.entry.outcome.index)
     == Board.next_batch.calls.flat_map(call => indexes_in(call.result else none))
 }
 
@@ -125,18 +156,18 @@ fn is_stopped() -> Bool { not tasks.yield_now() }
 
 // A worker that's canceled finishes the batch that it has, so the completed trials are always the
 // first ones, with no gaps.
-fn work(study: Study, sweep_seed: u64) {
+fn work(study: Study, plan: Plan) {
   claim if succeeds { has_recorded_its_batches() }
 
   // It only gives up if it's stopped, or if no trials are left.
   claim if succeeds { is_stopped returned true or Board.next_batch returned none }
 
   while not is_stopped() and Board.next_batch() is some(batch) {
-    record(run_batch(study, sweep_seed, batch))
+    record(run_batch(study, plan, batch))
   }
 }
 
-fn run_workers(study: Study, plan: Plan) { cores.each(plan.workers, _ => work(study, plan.seed)) }
+fn run_workers(study: Study, plan: Plan) { cores.each(plan.workers, _ => work(study, plan)) }
 
 // Calls `watch` with the results so far after each `interval`. If the sweep is canceled, it returns
 // the results of the trials that completed.
@@ -145,12 +176,12 @@ pub fn run(
   plan: Plan,
   interval: Duration,
   watch: concurrent fn(Snapshot),
-) -> Snapshot {
+) -> Results {
   claim before Scoreboard.new(its_study, its_plan) {
     identical(its_study, study) and its_plan == plan
   }
 
-  claim before Board.add(outcome) { is_genuine(outcome, study, plan.seed) }
+  claim before Board.add(entry) { is_genuine(entry.outcome, study, plan.seed) }
   claim if succeeds { work.calls.size == plan.workers }
 
   with Board = Scoreboard.new(study, plan) {
@@ -161,7 +192,7 @@ pub fn run(
       },
     )
 
-    Board.snapshot()
+    Board.results()
   }
 }
 

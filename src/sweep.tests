@@ -1,4 +1,5 @@
 import sim
+import ./odds { Odds, Target }
 import ./profile { Profile }
 import ./samples { ocxo }
 import ./study { Spread }
@@ -28,7 +29,7 @@ fn expect_tally_of(snapshot: Snapshot, study: Study, outcomes: [Outcome]) {
 }
 
 fn run_unwatched(study: Study, plan: Plan) -> Snapshot {
-  run(study, plan, forever, _ => {})
+  run(study, plan, forever, _ => {}).overall
 }
 
 fn totals_agree() -> Bool {
@@ -75,6 +76,16 @@ test "no snapshot has only a part of a batch" {
   }
 }
 
+// Stops the workers once they've recorded at least this many trials.
+fn run_until(stop_after: Int, plan: Plan) {
+  tasks.cancel_when(
+    () => run_workers(ocxo(), plan),
+    () => {
+      while Board.snapshot().histogram.trials < stop_after { _ = tasks.sleep(0s) }
+    },
+  )
+}
+
 test "a sweep that's stopped has the results of a shorter one" {
   plan = Plan { seed: 7, trials: Int.max_value(), workers: 3 }
   stop_after = each(0, 1, 15)
@@ -82,21 +93,69 @@ test "a sweep that's stopped has the results of a shorter one" {
   // The sweep is endless, so a simulation would take a very late stop for a hang.
   sim.set_max_delay(100us)
   with Board = contended_board(plan) {
-    always(totals_agree, () => simulate(only: [], () => {
-      tasks.cancel_when(
-        () => run_workers(ocxo(), plan),
-        () => {
-          while Board.snapshot().histogram.trials < stop_after { _ = tasks.sleep(0s) }
-        },
-      )
-    }))
-
+    always(totals_agree, () => simulate(only: [], () => run_until(stop_after, plan)))
     stopped = Board.snapshot()
     expect stopped.histogram.trials >= stop_after
     expect_results_of(stopped, ocxo(), plan.seed, stopped.histogram.trials)
 
     // Every trial that was handed out has been recorded.
     expect Board.next_batch()?.start == stopped.histogram.trials
+  }
+}
+
+// The plain model: picks each profile's trials out of those of a sweep that's run in order.
+fn expect_profiles_of(results: Results, study: Study, sweep_seed: u64, trials: Size) {
+  expect_results_of(results.overall, study, sweep_seed, trials)
+  expect results.tallies.size == study.profiles.size
+  outcomes = outcomes_of(study, sweep_seed, trials)
+  for profile_index, tally in results.tallies {
+    own = outcomes.filter(outcome => trial.run(study, outcome.seed).profile_index == profile_index)
+    overruns = own.count(outcome => outcome.error > study.budget_ps)
+    expect tally.odds == Odds { trials: own.size, overruns }
+    expect tally.worst == own.min_by(outcome => (-outcome.error, outcome.index))
+
+    var in_order = Tally.new(study.budget_ps)
+    for outcome in own {
+      in_order.add(outcome, trial.run(study, outcome.seed).holds_for(study))
+    }
+
+    for share in [20_000, 100_000, 600_000] {
+      expect tally.holds_for(Target { share }, study.holdover_seconds)
+        == in_order.holds_for(Target { share }, study.holdover_seconds)
+    }
+  }
+}
+
+fn rows_add_up() -> Bool {
+  Results { overall, tallies } = Board.results()
+  tallies.sum(tally => tally.odds.trials) == overall.histogram.trials
+    and tallies.sum(tally => tally.odds.overruns) == overall.histogram.overruns
+}
+
+test "a sweep by profile has the same trials, each in its own profile's tally" {
+  plan = Plan { seed: 7, trials: each(1, 6000), workers: each(1, 3), by_profile: true }
+  expect_profiles_of(run(ocxo(), plan, forever, _ => {}), ocxo(), plan.seed, plan.trials)
+}
+
+test "however the workers interleave, the profiles add up at every step" {
+  plan = Plan { seed: 7, trials: 25, workers: 3, by_profile: true }
+  with Board = contended_board(plan) {
+    always(rows_add_up, () => simulate(only: [], () => run_workers(ocxo(), plan)))
+    expect_profiles_of(Board.results(), ocxo(), plan.seed, plan.trials)
+  }
+}
+
+test "a sweep by profile that's stopped has the tallies of a shorter one" {
+  plan = Plan { seed: 7, trials: Int.max_value(), workers: 3, by_profile: true }
+  stop_after = each(0, 1, 15)
+
+  // The sweep is endless, so a simulation would take a very late stop for a hang.
+  sim.set_max_delay(100us)
+  with Board = contended_board(plan) {
+    always(rows_add_up, () => simulate(only: [], () => run_until(stop_after, plan)))
+    stopped = Board.results()
+    expect stopped.overall.histogram.trials >= stop_after
+    expect_profiles_of(stopped, ocxo(), plan.seed, stopped.overall.histogram.trials)
   }
 }
 
@@ -109,7 +168,12 @@ fn Sightings.all(self) -> List<Snapshot> { @snapshots }
 
 test "a watcher sees results that grow, and changes nothing" with Watcher = Sightings {} {
   plan = Plan { seed: 7, trials: 10_000, workers: 2 }
-  expect_results_of(run(ocxo(), plan, 0s, each => Watcher.add(each)), ocxo(), 7, plan.trials)
+  expect_results_of(
+    run(ocxo(), plan, 0s, each => Watcher.add(each)).overall,
+    ocxo(),
+    7,
+    plan.trials,
+  )
 
   seen = Watcher.all().map(snapshot => snapshot.histogram.trials)
   expect seen.is_sorted() and seen.any(trials => 0 < trials < plan.trials)
@@ -153,7 +217,7 @@ test "each snapshot that a watcher sees has the results of the trials in it" {
 
   with Watcher = Sightings {} {
     last = simulate(only: [], () => run(study, plan, interval, each => Watcher.add(each)))
-    expect_tally_of(last, study, outcomes)
+    expect_tally_of(last.overall, study, outcomes)
 
     var earlier = Set<Int>()
     for snapshot in Watcher.all() {

@@ -43,11 +43,9 @@ pub fn Worst.add(edit self, outcome: Outcome) {
   claim @seen == old @seen + [outcome]
 
   @seen = proof_only(@seen + [outcome])
-  place = @listed.partition_point(other => not outcome.is_worse_than(other))
-  if place < max_listed {
-    @listed.insert(place, outcome)
-    @listed.truncate(max_listed)
-  }
+  if @listed.size == max_listed and not outcome.is_worse_than(@listed[max_listed - 1]) { return }
+  @listed.insert(@listed.partition_point(other => not outcome.is_worse_than(other)), outcome)
+  @listed.truncate(max_listed)
 }
 
 pub spec fn has_one_per_index(outcomes: [Outcome]) -> Bool {
