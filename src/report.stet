@@ -1,6 +1,8 @@
 // Words the results for the engineer.
 import unicode
 import ./histogram { Histogram, Permille }
+import ./odds
+import ./qualification { Qualification }
 import ./study { Study }
 import ./sweep { Plan, Snapshot }
 import ./trial { Trial }
@@ -58,15 +60,20 @@ fn percentile(histogram: Histogram, level: Level) -> Text {
   }
 }
 
-fn summary(plan: Plan, histogram: Histogram) -> Text {
+// These lines begin the report of a sweep, and that of a qualification.
+fn totals(plan: Plan, histogram: Histogram) -> List<List<Text>> {
   var trials = histogram.trials.with_commas()
   if histogram.trials < plan.trials { trials += " of {plan.trials.with_commas()}, stopped early" }
-  var rows: List<List<Text>> = [
+  [
     ["sweep seed", "{plan.seed}"],
     ["trials", trials],
     ["budget", picoseconds(histogram.budget)],
     ["overruns", overruns(histogram)],
   ]
+}
+
+fn summary(plan: Plan, histogram: Histogram) -> Text {
+  var rows = totals(plan, histogram)
   for level in Level.all { rows.push([level.label, percentile(histogram, level)]) }
   unicode.format_table(rows, [])
 }
@@ -111,6 +118,41 @@ pub fn of_sweep(plan: Plan, snapshot: Snapshot) -> Text {
   heading = summary(plan, snapshot.histogram)
   if snapshot.histogram.trials == 0 { return heading }
   "{heading}\n{buckets(snapshot.histogram)}\n{worst_trials(snapshot.worst)}"
+}
+
+fn time_held(time: Int?) -> Text { time.map(known => seconds(known)) else "unknown" }
+
+fn profiles(study: Study, part: Qualification) -> Text {
+  var rows: List<List<Text>> = [
+    ["profile", "trials", "overruns", "low", "high", "holds for", "verdict", "worst trial seed"],
+  ]
+  for profile_index, row in part.rows {
+    rows.push([
+      study.profiles[profile_index].name,
+      row.odds.trials.with_commas(),
+      row.odds.overruns.with_commas(),
+      odds.as_percent(row.odds.low()),
+      odds.as_percent(row.odds.high()),
+      time_held(row.holds_for),
+      row.verdict.name,
+      row.worst_seed.map(seed => "{seed}") else "-",
+    ])
+  }
+
+  unicode.format_table(rows, [:left, :right, :right, :right, :right, :right, :left, :right])
+}
+
+pub fn of_qualification(
+  study: Study,
+  plan: Plan,
+  histogram: Histogram,
+  part: Qualification,
+) -> Text {
+  var heading = totals(plan, histogram)
+  heading.push(["target", "{part.target}"])
+  heading.push(["holds for", time_held(part.holds_for())])
+  heading.push(["verdict", part.verdict().name])
+  "{unicode.format_table(heading, [])}\n{profiles(study, part)}"
 }
 
 pub fn of_progress(plan: Plan, histogram: Histogram) -> Text {

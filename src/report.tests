@@ -1,5 +1,7 @@
+import ./odds { Target }
 import ./oscillator { Oscillator }
 import ./samples { ocxo }
+import ./tally { Tally }
 
 fn histogram_of(errors: [Int]) -> Histogram {
   var histogram = Histogram.new(1500, [1000, 2000, 3000])
@@ -79,6 +81,24 @@ test "a sweep that's stopped before its first trial gives no odds" {
     p50         unknown
     p99         unknown
     p99.9       unknown
+
+    """
+}
+
+test "a qualification that's stopped before its first trial still has every row" {
+  part = Qualification(List.filled(2, Tally.new(1500)), Target { share: 1000 }, 86_400)
+  expect of_qualification(ocxo(), plan, histogram_of([]), part) == """
+    sweep seed  9
+    trials      0 of 1,000, stopped early
+    budget      1,500 ps
+    overruns    0
+    target      0.1000%
+    holds for   unknown
+    verdict     undecided
+
+    profile   trials  overruns      low       high  holds for  verdict    worst trial seed
+    steady         0         0  0.0000%  100.0000%    unknown  undecided                 -
+    warm day       0         0  0.0000%  100.0000%    unknown  undecided                 -
 
     """
 }
