@@ -6,8 +6,10 @@ import json
 import sockets
 import system
 import tasks
+import ./odds { Target, Verdict }
+import ./qualification { Qualification }
 import ./report
-import ./study
+import ./study { Study }
 import ./sweep
 import ./trial
 
@@ -16,8 +18,9 @@ const time_to_stop = 1m
 
 // Finds the odds that an oscillator overruns its time budget during holdover.
 type Command =
-  | sweep(study: cli.File, SweepOptions)  // run many trials, and report the odds
-  | trial(study: cli.File, seed: u64)     // rerun one trial alone, by its seed
+  | sweep(study: cli.File, SweepOptions)                    // run many trials, and report the odds
+  | qualify(study: cli.File, QualifyOptions, SweepOptions)  // judge each profile against a target
+  | trial(study: cli.File, seed: u64)                       // rerun one trial alone, by its seed
 
 data SweepOptions {
   trials: sweep.Positive = 500_000,  // how many trials to run
@@ -26,10 +29,15 @@ data SweepOptions {
   progress: Interval?,  // print the results so far to standard error this often, as in 5s
 }
 
+data QualifyOptions {
+  target: Target,  // the overrun fraction that's allowed in each profile, as in 0.1%
+}
+
 type Interval = Duration where it > 0s, "has to be more than 0s"
 
 Command is cli.Cli
 SweepOptions is cli.Cli
+QualifyOptions is cli.Cli
 
 fn print(text: Str) -> u8 {
   io.write_stdout(text) catch e {
@@ -39,7 +47,25 @@ fn print(text: Str) -> u8 {
   0
 }
 
-fn run_sweep(path: Path, options: SweepOptions) -> u8 {
+table exit_code_of(verdict: Verdict) -> u8 {
+  :pass      => 0
+  :fail      => 4
+  :undecided => 5
+}
+
+fn print_qualification(
+  described: Study,
+  plan: sweep.Plan,
+  results: sweep.Results,
+  target: Target,
+) -> u8 {
+  part = Qualification(results.tallies, target, described.holdover_seconds)
+  exit_code = print(report.of_qualification(described, plan, results.overall.histogram, part))
+  if exit_code != 0 { exit_code } else { exit_code_of(part.verdict()) }
+}
+
+// With a target, it runs the same trials and qualifies the part by them.
+fn run_sweep(path: Path, options: SweepOptions, target: Target?) -> u8 {
   claim before sweep.run(_, its_plan) {
     its_plan.seed == options.seed
       and its_plan.trials == options.trials
@@ -51,6 +77,7 @@ fn run_sweep(path: Path, options: SweepOptions) -> u8 {
     seed: options.seed,
     trials: options.trials,
     workers: options.workers else cores.count(),
+    by_profile: target is not none,
   }
 
   (exit_code, received) = sockets.until_signal([:int, :term, :hup], time_to_stop, () => {
@@ -60,7 +87,10 @@ fn run_sweep(path: Path, options: SweepOptions) -> u8 {
       Log.line(system.unquoted_line(report.of_progress(plan, snapshot.histogram)))
     })
 
-    tasks.uncanceled(forever, () => print(report.of_sweep(plan, results.overall)))
+    tasks.uncanceled(forever, () => match target {
+      some(allowed) => print_qualification(described, plan, results, allowed)
+      none => print(report.of_sweep(plan, results.overall))
+    })
   })
 
   // Ending by the signal tells a shell or a script that the sweep was cut short.
@@ -75,7 +105,8 @@ fn run_trial(path: Path, seed: u64) -> u8 {
 
 fn run(command: Command) -> u8 {
   match command {
-    :sweep(file, options) => run_sweep(file.path(), options)
+    :sweep(file, options) => run_sweep(file.path(), options, none)
+    :qualify(file, wanted, options) => run_sweep(file.path(), options, wanted.target)
     :trial(file, seed) => run_trial(file.path(), seed)
   }
 }

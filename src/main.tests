@@ -116,13 +116,14 @@ test "a sweep passes trials that are exactly on the budget, and no others" with 
 
 test "an option that's out of range is refused" with scenarios {
   option = each("--trials 0", "--workers 0", "--workers 257", "--seed -1", "--progress 0s")
+  command = each("sweep", "qualify --target 1%")
   with_tool(() => {
-    expect run_command("sweep ocxo.json {option}").exit_code == 2
+    expect run_command("{command} ocxo.json {option}").exit_code == 2
   })
 }
 
 test "a study that can't be used is reported" with scenarios {
-  (command, rest) = each(("trial", "1"), ("sweep", "--trials 5"))
+  (command, rest) = each(("trial", "1"), ("sweep", "--trials 5"), ("qualify", "--target 1%"))
   with_tool(() => {
     expect run_command("{command} x {rest}")
       == CommandResult { exit_code: 2, stderr: "holdover: \"x\": no such file or folder\n" }
@@ -139,10 +140,174 @@ test "a study that can't be used is reported" with scenarios {
 }
 
 test "a report that nobody reads is an error" with scenarios {
-  command = each("trial ocxo.json 1", "sweep ocxo.json --trials 5")
+  command = each(
+    "trial ocxo.json 1",
+    "sweep ocxo.json --trials 5",
+    "qualify ocxo.json --trials 5 --target 1%",
+  )
   with_tool(() => {
     process = start_command(command)
     process.close_output()
     expect process.wait_for_exit(1m) == 3
+  })
+}
+
+// This is examples/ocxo.json, with any holdover.
+fn example(seconds: Int) -> Text {
+  """
+    \{
+      "budget_ps": 1500000,
+      "holdover_seconds": {seconds},
+      "frequency_error_ppb": \{ "mean": 0, "sigma": 0.003 },
+      "aging_ppb_per_day": \{ "mean": 0.008, "sigma": 0.006 },
+      "temperature_ppb_per_c": \{ "mean": 0.0002, "sigma": 0.0005 },
+      "profiles": [
+        \{ "name": "equipment room", "readings": [[0, 22], [43200, 24], [86400, 22]] },
+        \{ "name": "street cabinet", "readings": [[0, 15], [28800, 40], [50400, 35], [86400, 15]] },
+        \{ "name": "cooling fails", "readings": [[0, 22], [21600, 22], [28800, 45], [86400, 45]] }
+      ]
+    }
+    """
+}
+
+test "a part fails if any of its profiles does" with scenarios {
+  expected = """
+    sweep seed  7
+    trials      3,000
+    budget      1,500,000 ps
+    overruns    232 (7.74%)
+    target      2.0000%
+    holds for   50,309 s
+    verdict     fail
+
+    profile         trials  overruns       low      high  holds for  verdict      worst trial seed
+    equipment room   1,043         1   0.0087%   1.0369%   86,400 s  pass      6121584367476659817
+    street cabinet     975       101   7.7847%  13.6584%   50,309 s  fail     12568029269728760300
+    cooling fails      982       130  10.3252%  16.8191%   63,509 s  fail      3387337865057435118
+
+    """
+  with_study(example(86_400), () => {
+    expect run_command("qualify study.json --target 2% --trials 3000 --seed 7 --workers 3")
+      == CommandResult { exit_code: 4, stdout: expected }
+  })
+}
+
+test "the part passes in the holdover that it's said to hold for" with scenarios {
+  expected = """
+    sweep seed  7
+    trials      3,000
+    budget      1,500,000 ps
+    overruns    6 (0.20%)
+    target      2.0000%
+    holds for   50,309 s
+    verdict     pass
+
+    profile         trials  overruns      low     high  holds for  verdict     worst trial seed
+    equipment room   1,043         0  0.0000%  0.8556%   50,309 s  pass     6121584367476659817
+    street cabinet     975         6  0.1933%  1.9409%   50,309 s  pass     8083077276412221494
+    cooling fails      982         0  0.0000%  0.9082%   50,309 s  pass     3387337865057435118
+
+    """
+  with_study(example(50_309), () => {
+    expect run_command("qualify study.json --target 2% --trials 3000 --seed 7 --workers 1")
+      == CommandResult { stdout: expected }
+  })
+}
+
+test "it's undecided in a holdover that's a second longer" with scenarios {
+  expected = """
+    sweep seed  7
+    trials      3,000
+    budget      1,500,000 ps
+    overruns    7 (0.24%)
+    target      2.0000%
+    holds for   50,309 s
+    verdict     undecided
+
+    profile         trials  overruns      low     high  holds for  verdict       worst trial seed
+    equipment room   1,043         0  0.0000%  0.8556%   50,310 s  pass       6121584367476659817
+    street cabinet     975         7  0.2439%  2.0935%   50,309 s  undecided  8083077276412221494
+    cooling fails      982         0  0.0000%  0.9082%   50,310 s  pass       3387337865057435118
+
+    """
+  with_study(example(50_310), () => {
+    expect run_command("qualify study.json --target 2.00% --trials 3000 --seed 7")
+      == CommandResult { exit_code: 5, stdout: expected }
+  })
+}
+
+test "a range that ends on the target passes" with scenarios {
+  expected = """
+    sweep seed  1
+    trials      891
+    budget      60,000 ps
+    overruns    0 (0.0%)
+    target      1.0000%
+    holds for   60 s
+    verdict     pass
+
+    profile  trials  overruns      low     high  holds for  verdict      worst trial seed
+    bench       891         0  0.0000%  1.0000%       60 s  pass     12966619160104079557
+
+    """
+  with_study(exact_study(60_000, 60, 1, bench), () => {
+    expect run_command("qualify study.json --target 1% --trials 891")
+      == CommandResult { stdout: expected }
+  })
+}
+
+test "a range that begins on the target fails" with scenarios {
+  warming = `{ "name": "warming", "readings": [[0, 20], [21, 40]] }`
+  expected = """
+    sweep seed  1
+    trials      91
+    budget      5,245 ps
+    overruns    91 (100%)
+    target      91.0000%
+    holds for   10 s
+    verdict     fail
+
+    profile  trials  overruns       low       high  holds for  verdict      worst trial seed
+    warming      91        91  91.0000%  100.0000%       10 s  fail     12966619160104079557
+
+    """
+  with_study(exact_study(5245, 21, 1, warming, per_c: -0.1), () => {
+    expect run_command("qualify study.json --target 91% --trials 91")
+      == CommandResult { exit_code: 4, stdout: expected }
+  })
+}
+
+test "each profile has a row, even if its name repeats or no trial drew it" with scenarios {
+  profiles = [
+    `{ "name": "rack", "readings": [[0, 25], [60, 25]] }`,
+    `{ "name": "rack", "readings": [[0, 35], [60, 35]] }`,
+    `{ "name": "roof", "readings": [[0, -10], [60, -10]] }`,
+  ]
+  expected = """
+    sweep seed  34
+    trials      4
+    budget      999 ps
+    overruns    4 (100%)
+    target      80.0000%
+    holds for   unknown
+    verdict     undecided
+
+    profile  trials  overruns       low       high  holds for  verdict        worst trial seed
+    rack          3         3  25.0000%  100.0000%        0 s  undecided  13345245509964945051
+    rack          0         0   0.0000%  100.0000%    unknown  undecided                     -
+    roof          1         1  10.0000%  100.0000%    unknown  undecided  14392263831438590464
+
+    """
+  with_study(exact_study(999, 60, 1, profiles.join(", ")), () => {
+    expect run_command("qualify study.json --target 80% --trials 4 --seed 34")
+      == CommandResult { exit_code: 5, stdout: expected }
+  })
+}
+
+test "a target that's missing or invalid is refused" with scenarios {
+  option = each("", "--target 0.001", "--target 0%", "--target 100%", "--target -1%")
+  with_study(exact_study(60_000, 60, 1, bench), () => {
+    refused = run_command("qualify study.json {option}")
+    expect refused.exit_code == 2 and refused.stdout == "" and refused.stderr.contains("--target")
   })
 }
