@@ -61,11 +61,15 @@ fn Scoreboard.new(study: Study, plan: Plan) -> Scoreboard {
 
   // The profiles are equally likely, so a trial takes the mean of their steps.
   all_steps = study.profiles.sum(profile => profile.steps_in(study.holdover_seconds))
+
+  // Finding how long a trial holds for may take its steps again. Smaller batches also leave room
+  // for the tallies in 100 MB, even with 256 workers that each hold one.
+  passes = if plan.by_profile { 2 } else { 1 }
   Scoreboard {
     histogram: study.empty_histogram(),
     tallies: if plan.by_profile { study.profiles.map(_ => Tally.new(study.budget_ps)) } else { [] },
     planned: plan.trials,
-    batch_size: (steps_per_batch * study.profiles.size).ceil_div(all_steps),
+    batch_size: (steps_per_batch * study.profiles.size).ceil_div(all_steps * passes),
   }
 }
 
