@@ -41,6 +41,10 @@ test "they hold until one overrun too many, though several come in the same seco
   expect tally_of(held + [20, 20]).holds_for(half, holdover) == 20
 }
 
+test "more overruns in the same seconds take no more room" {
+  expect tally_of(List.filled_by(10_000, n => n % 61)).overruns_by_time.size == holdover
+}
+
 // The plain model: tries every holdover, from the longest down.
 test "the time is the longest holdover that passes" (trials: u8, target: Target, seed: u64) {
   var rng = random.new(seed)

@@ -63,6 +63,23 @@ test "an error that breaks the budget and comes back has still broken it" {
   expect holds_for(study) == 10
 }
 
+// The true peak is 42.5 ps at 5 s. Rounding makes that 43 ps in a holdover of 5 s, and 42 ps in a
+// longer one.
+test "a trial keeps the budget for its time and not a second more, even if rounding decides it" {
+  study = Study {
+    ..frequency_study(Spread { mean: 0.017 }),
+    budget_ps: 42,
+    holdover_seconds: each(1..=20),
+    temperature_ppb_per_c: Spread { mean: -0.068 },
+    profiles: [Profile { name: "warming", readings: [(0, 20), (20, 21)] }],
+  }
+
+  held = holds_for(study)
+  expect run(Study { ..study, holdover_seconds: held }, 7).error <= 42
+  expect held == study.holdover_seconds
+    or run(Study { ..study, holdover_seconds: held + 1 }, 7).error > 42
+}
+
 test "the longest holdover that a study can have is searched promptly" {
   study = Study {
     ..frequency_study(Spread { mean: 1e-9 }),

@@ -1,5 +1,6 @@
 #!/bin/sh
-# Sweeps a study with a reading for every second of a day, and one with a million buckets.
+# Runs a study with a reading for every second of a day, one with a million buckets, and one with
+# 50,000 profiles.
 set -eu
 
 # Prints a study whose temperature rises evenly all day, with a reading every $1 seconds and a
@@ -30,4 +31,23 @@ tr -d , < report | awk '
   $1 == "overruns" { overruns = $2 }
   $4 ~ /%$/ { buckets += 1; trials += $3; if ($1 > 1500000) above += $3 }
   END { exit !(buckets == 1000001 && trials == 500000 && above == overruns && above > 0) }
+'
+
+# Qualifying finds the same times in 86,400 steps as in one.
+"$PROGRAM" qualify coarse.json --target 1% --trials 5000 > coarse || [ $? = 4 ]
+"$PROGRAM" qualify fine.json --target 1% --trials 5000 > fine || [ $? = 4 ]
+diff coarse fine
+
+# Each of 50,000 profiles gets its row, and the rows add up.
+awk 'BEGIN {
+  printf "{\"budget_ps\": 1500000, \"holdover_seconds\": 86400, \"aging_ppb_per_day\": {},"
+  printf "\"frequency_error_ppb\": {\"sigma\": 0.01}, \"temperature_ppb_per_c\": {}, \"profiles\": ["
+  for (n = 0; n < 50000; n++) printf "%s{\"name\": \"site\", \"readings\": [[0, 20], [86400, 30]]}", n ? "," : ""
+  printf "]}"
+}' > profiles.json
+"$PROGRAM" qualify profiles.json --target 90% > report || [ $? = 5 ]
+tr -d , < report | awk '
+  $1 == "overruns" { overruns = $2 }
+  $1 == "site" { rows += 1; trials += $2; above += $3 }
+  END { exit !(rows == 50000 && trials == 500000 && above == overruns && above > 0) }
 '
