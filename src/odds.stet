@@ -30,11 +30,67 @@ pub data Odds { trials: Int, overruns: Int } where 0 <= overruns <= trials
 
 pub type Verdict = pass | fail | undecided
 
+// The range is every fraction p with (k − np)² ≤ 9np(1 − p). It always has k/n in it. This is the
+// left side less the right, for a p of that many millionths.
+spec fn excess(n: Int, k: Int, p: Int) -> Int {
+  (k * 1_000_000 - n * p) * (k * 1_000_000 - n * p) - 9 * n * p * (1_000_000 - p)
+}
+
+// True if p is at the range's high end or above it, for k overruns in n trials.
+pub spec fn is_above_range(n: Int, k: Int, p: Int) -> Bool {
+  n * p > k * 1_000_000 and excess(n, k, p) >= 0
+}
+
+// True if p is at the range's low end or below it.
+pub spec fn is_below_range(n: Int, k: Int, p: Int) -> Bool {
+  n * p < k * 1_000_000 and excess(n, k, p) >= 0
+}
+
+proof fn next_is_above(n: Int, k: Int, p: Int) {
+  require 0 <= k <= n and 0 <= p < 1_000_000 and is_above_range(n, k, p)
+  claim is_above_range(n, k, p + 1)
+
+  spec gap = n * p - k * 1_000_000
+  prove gap * (n * p) >= gap * gap
+  prove gap >= 9 * (1_000_000 - p)
+  prove excess(n, k, p + 1) - excess(n, k, p) == n * (2 * gap + n - 9 * (1_000_000 - 2 * p - 1))
+}
+
+proof fn higher_is_above(n: Int, k: Int, p: Int, higher: Int) {
+  require 0 <= k <= n and 0 <= p <= higher <= 1_000_000
+  claim if is_above_range(n, k, p) { is_above_range(n, k, higher) }
+  decreases higher - p
+
+  if p < higher and is_above_range(n, k, p) {
+    next_is_above(n, k, p)
+    higher_is_above(n, k, p + 1, higher)
+  }
+}
+
+// The low end for the overruns mirrors the high end for the trials that held.
+proof fn lower_is_below(n: Int, k: Int, p: Int, lower: Int) {
+  require 0 <= k <= n and 0 <= lower <= p <= 1_000_000
+  claim if is_below_range(n, k, p) { is_below_range(n, k, lower) }
+
+  prove excess(n, k, p) == excess(n, n - k, 1_000_000 - p)
+  prove excess(n, k, lower) == excess(n, n - k, 1_000_000 - lower)
+
+  higher_is_above(n, n - k, 1_000_000 - p, 1_000_000 - lower)
+}
+
+// Taking overruns away never loses a pass.
+pub proof fn fewer_overruns_pass(n: Int, k: Int, fewer: Int, p: Int) {
+  require 0 <= fewer <= k
+  claim if is_above_range(n, k, p) { is_above_range(n, fewer, p) }
+}
+
 // Returns n × (p − k/n) in millionths, for k overruns in n trials and the fraction p.
 fn Odds.gap_to(self, share: Share) -> i128 { i128(@trials) * share - i128(@overruns) * whole }
 
 // True if (k − np)² ≥ 9np(1 − p), so the fraction is at an end of the range or beyond it.
 fn Odds.is_three_sigmas_from(self, share: Share) -> Bool {
+  claim result == (excess(@trials, @overruns, share) >= 0)
+
   gap = @gap_to(share)
 
   // The right side is under 2^105, so a square that's too large for an i128 is more than it.
@@ -44,15 +100,47 @@ fn Odds.is_three_sigmas_from(self, share: Share) -> Bool {
 
 // The low end of the three-sigma Wilson range, rounded down.
 pub fn Odds.low(self) -> Share {
-  whole.partition_point(below => @gap_to(below + 1) < 0 and @is_three_sigmas_from(below + 1))
+  claim every p in 1..=1_000_000 { (p <= result) == is_below_range(@trials, @overruns, p) }
+
+  low = whole.partition_point(below => @gap_to(below + 1) < 0 and @is_three_sigmas_from(below + 1))
+  prove every p in 1..=whole { (p <= low) == is_below_range(@trials, @overruns, p) } by {
+    if p <= low {
+      lower_is_below(@trials, @overruns, low, p)
+    } else {
+      lower_is_below(@trials, @overruns, p, low + 1)
+    }
+  }
+
+  low
 }
 
 // The high end of that range, rounded up.
 pub fn Odds.high(self) -> Share {
-  whole.partition_point(share => not (@gap_to(share) > 0 and @is_three_sigmas_from(share)))
+  claim every p in 0..1_000_000 { (p >= result) == is_above_range(@trials, @overruns, p) }
+
+  high = whole.partition_point(share => not (@gap_to(share) > 0 and @is_three_sigmas_from(share)))
+  prove every p in 0..whole { (p >= high) == is_above_range(@trials, @overruns, p) } by {
+    if p >= high {
+      higher_is_above(@trials, @overruns, high, p)
+    } else {
+      higher_is_above(@trials, @overruns, p, high - 1)
+    }
+  }
+
+  high
 }
 
 pub fn Odds.verdict(self, target: Target) -> Verdict {
+  claim never panics
+  claim terminates
+  claim (result == :pass) == is_above_range(@trials, @overruns, target.share)
+  claim (result == :fail) == is_below_range(@trials, @overruns, target.share)
+
+  // Nothing passes without trials, or if the fraction of them that overran reaches the target.
+  claim if result == :pass {
+    @trials > 0 and @overruns * 1_000_000 < @trials * target.share
+  }
+
   if @high() <= target.share { return :pass }
   if @low() >= target.share { :fail } else { :undecided }
 }

@@ -11,7 +11,7 @@ pub fn Outcome.is_worse_than(self, other: Outcome) -> Bool {
 }
 
 // The claims have their own statement of the order, and of the list's length.
-spec fn outranks(a: Outcome, b: Outcome) -> Bool {
+pub spec fn outranks(a: Outcome, b: Outcome) -> Bool {
   if a.error == b.error { a.index < b.index } else { a.error > b.error }
 }
 
