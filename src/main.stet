@@ -59,6 +59,13 @@ fn print_qualification(
   results: sweep.Results,
   target: Target,
 ) -> u8 {
+  // It only exits with 0 if every profile's whole range is at or below the target.
+  claim if result == 0 {
+    every tally in results.tallies {
+      odds.is_above_range(tally.odds.trials, tally.odds.overruns, target.share)
+    }
+  }
+
   part = Qualification(results.tallies, target, described.holdover_seconds)
   exit_code = print(report.of_qualification(described, plan, results.overall.histogram, part))
   if exit_code != 0 { exit_code } else { exit_code_of(part.verdict()) }
@@ -69,6 +76,7 @@ fn run_sweep(path: Path, options: SweepOptions, target: Target?) -> u8 {
   claim before sweep.run(_, its_plan) {
     its_plan.seed == options.seed
       and its_plan.trials == options.trials
+      and its_plan.by_profile == (target is not none)
       and if options.workers is some(workers) { its_plan.workers == workers }
   }
 

@@ -3,7 +3,7 @@ import cores
 import tasks
 import ./histogram { Histogram }
 import ./study { Study }
-import ./tally { Tally }
+import ./tally { Tally, Timed }
 import ./trial
 import ./worst { Outcome, Worst }
 
@@ -47,8 +47,15 @@ type Scoreboard {
 
   // The histogram and the worst list are always of the same trials.
   claim @histogram.errors == @worst.seen.map(outcome => outcome.error)
+
+  // Any tallies share out those trials, and their overruns.
+  claim every tally in @tallies { tally.budget == @histogram.budget }
+  claim @tallies.size == 0
+    or (@tallies.sum(tally => tally.odds.trials) == @histogram.trials
+      and @tallies.sum(tally => tally.odds.overruns) == @histogram.overruns)
   claim every method {
     @planned == old @planned
+      and @tallies.size == old @tallies.size
       and @histogram.budget == old @histogram.budget
       and @histogram.edges == old @histogram.edges
   }
@@ -58,6 +65,7 @@ locked port Board = Scoreboard { next_batch, add, snapshot, results }
 fn Scoreboard.new(study: Study, plan: Plan) -> Scoreboard {
   claim study.fits(result.histogram) and result.worst.seen == []
   claim result.planned == plan.trials and result.handed_out == 0
+  claim result.tallies.size == if plan.by_profile { study.profiles.size } else { 0 }
 
   // The profiles are equally likely, so a trial takes the mean of their steps.
   all_steps = study.profiles.sum(profile => profile.steps_in(study.holdover_seconds))
@@ -90,7 +98,18 @@ fn Scoreboard.next_batch(edit self) -> Batch? {
 }
 
 fn Scoreboard.add(edit self, entry: Entry) {
+  require (entry.holding is none) == @tallies.is_empty()
   claim @worst.seen == old @worst.seen + [entry.outcome] and @handed_out == old @handed_out
+
+  // It goes in its own profile's tally, and in no other.
+  claim every at, tally in @tallies {
+    if entry.holding is some(holding) and holding.profile_index == at {
+      tally.seen
+        == (old @tallies)[at].seen + [Timed { outcome: entry.outcome, holds_for: holding.seconds }]
+    } else {
+      tally.seen == (old @tallies)[at].seen
+    }
+  }
 
   @histogram.add(entry.outcome.error)
   @worst.add(entry.outcome)
@@ -106,7 +125,11 @@ fn Scoreboard.snapshot(self) -> Snapshot {
 }
 
 // The tallies can be large, so a snapshot for a watcher leaves them out.
-fn Scoreboard.results(self) -> Results { Results { overall: @snapshot(), tallies: @tallies } }
+fn Scoreboard.results(self) -> Results {
+  claim identical(result.overall, @snapshot()) and identical(result.tallies, @tallies)
+
+  Results { overall: @snapshot(), tallies: @tallies }
+}
 
 // True if the outcome has the seed of its index, and the error that a rerun of that seed gives.
 spec fn is_genuine(outcome: Outcome, study: Study, sweep_seed: u64) -> Bool {
@@ -115,10 +138,22 @@ spec fn is_genuine(outcome: Outcome, study: Study, sweep_seed: u64) -> Bool {
     and outcome.error == rerun.error
 }
 
+// True if the entry has the profile and the time that a rerun of its seed gives, where it needs
+// them.
+spec fn has_own_holding(entry: Entry, study: Study, plan: Plan) -> Bool {
+  holding = entry.holding else return not plan.by_profile
+  plan.by_profile
+    and trial.run(study, entry.outcome.seed) returns rerun
+    and holding.profile_index == rerun.profile_index
+    and holding.seconds == rerun.holds_for(study)
+}
+
 fn run_batch(study: Study, plan: Plan, batch: Batch) -> List<Entry> uses nothing {
   claim if succeeds {
     result.map(entry => entry.outcome.index) == range_list(batch.start, batch.end)
-      and every entry in result { is_genuine(entry.outcome, study, plan.seed) }
+      and every entry in result {
+        is_genuine(entry.outcome, study, plan.seed) and has_own_holding(entry, study, plan)
+      }
   }
 
   List.filled_by(batch.end - batch.start, offset => {
@@ -185,7 +220,15 @@ pub fn run(
     identical(its_study, study) and its_plan == plan
   }
 
-  claim before Board.add(entry) { is_genuine(entry.outcome, study, plan.seed) }
+  claim before Board.add(entry) {
+    is_genuine(entry.outcome, study, plan.seed) and has_own_holding(entry, study, plan)
+  }
+
+  claim if succeeds and result.tallies.size > 0 {
+    result.tallies.sum(tally => tally.odds.trials) == result.overall.histogram.trials
+      and result.tallies.sum(tally => tally.odds.overruns) == result.overall.histogram.overruns
+  }
+
   claim if succeeds { work.calls.size == plan.workers }
 
   with Board = Scoreboard.new(study, plan) {
