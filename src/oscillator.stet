@@ -1,4 +1,6 @@
 // Steps one oscillator through a holdover, and finds its worst time error.
+part proofs/oscillator
+
 import ./histogram { Budget, Picoseconds }
 import ./profile { Profile, Reading }
 
@@ -38,7 +40,7 @@ fn Peak.include(edit self, state: State, at_seconds: F64) {
 // Returns the error to the nearest picosecond, or none if that's too large for an Int.
 pub inline fn Peak.error(self) -> Picoseconds? { @picoseconds.round().to_int(low: 0) }
 
-fn Peak.is_within(self, budget: Budget) -> Bool { @error() is some(error) and error <= budget }
+pub fn Peak.is_within(self, budget: Budget) -> Bool { @error() is some(error) and error <= budget }
 
 // A clock partway through a holdover, with its worst error so far.
 data Run { state: State, peak: Peak }
@@ -80,14 +82,38 @@ inline fn Oscillator.step(
   Run { state: next, peak }
 }
 
+// The run when it has reached this reading, or the end of the holdover if that's sooner.
+spec fn Oscillator.run_to(self, profile: Profile, reading: Int, holdover_seconds: Int) -> Run {
+  if not (0 < reading < profile.readings.size) { return @start() }
+  before = @run_to(profile, reading - 1, holdover_seconds)
+  (from, to) = (profile.readings[reading - 1], profile.readings[reading])
+  if 0 <= from.0 < to.0 and from.0 < holdover_seconds <= Int.max_value() {
+    @step(before, from, to, holdover_seconds)
+  } else {
+    before
+  }
+}
+
+pub spec fn Oscillator.peak_in(self, profile: Profile, holdover_seconds: Int) -> Peak {
+  @run_to(profile, profile.readings.size - 1, holdover_seconds).peak
+}
+
 // Takes one step from each of the profile's readings to the next.
 pub fn Oscillator.hold_over(self, profile: Profile, holdover_seconds: Int) -> Peak {
   require profile.lasts_for(holdover_seconds)
+  claim identical(result, @peak_in(profile, holdover_seconds))
 
   var run = @start()
   for i in 1..profile.readings.size {
+    invariant identical(run, @run_to(profile, i - 1, holdover_seconds))
+
     (from, to) = (profile.readings[i - 1], profile.readings[i])
-    if from.0 >= holdover_seconds { break }
+    proof is_in_order(profile, 0, i - 1)
+    if from.0 >= holdover_seconds {
+      proof stays_put(self, profile, i - 1, profile.readings.size - 1, holdover_seconds)
+      break
+    }
+
     run = @step(run, from, to, holdover_seconds)
   }
 
@@ -98,18 +124,36 @@ pub fn Oscillator.hold_over(self, profile: Profile, holdover_seconds: Int) -> Pe
 // shorter ones by the very steps that `hold_over` would take, since solving for the crossing would
 // round differently, and could be a second out.
 pub fn Oscillator.holds_for(self, profile: Profile, holdover_seconds: Int, budget: Budget) -> Int {
-  require profile.lasts_for(holdover_seconds)
+  require holdover_seconds >= 0 and profile.lasts_for(holdover_seconds)
+  claim 0 <= result <= holdover_seconds
+  claim result == 0 or @peak_in(profile, result).is_within(budget)
+  claim result == holdover_seconds or not @peak_in(profile, result + 1).is_within(budget)
 
+  spec last = profile.readings.size - 1
   var run = @start()
   for i in 1..profile.readings.size {
+    invariant identical(run, @run_to(profile, i - 1, holdover_seconds))
+    invariant i == 1 or run.peak.is_within(budget)
+
     (from, to) = (profile.readings[i - 1], profile.readings[i])
-    if from.0 >= holdover_seconds { break }
+    proof is_in_order(profile, 0, i - 1)
+    if from.0 >= holdover_seconds {
+      proof stays_put(self, profile, i - 1, last, holdover_seconds)
+      break
+    }
+
     next = @step(run, from, to, holdover_seconds)
     if not next.peak.is_within(budget) {
       seconds = min(to.0, holdover_seconds) - from.0
-      return from.0 + (seconds - 1).partition_point(held => {
+      longest = from.0 + (seconds - 1).partition_point(held => {
         @step(run, from, to, from.0 + held + 1).peak.is_within(budget)
       })
+
+      proof starts_alike(self, profile, i - 1, longest, holdover_seconds)
+      proof starts_alike(self, profile, i - 1, longest + 1, holdover_seconds)
+      proof stays_put(self, profile, i, last, longest)
+      proof stays_put(self, profile, i, last, longest + 1)
+      return longest
     }
 
     run = next

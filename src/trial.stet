@@ -41,3 +41,20 @@ pub fn Trial.holds_for(self, study: Study) -> Int uses nothing {
   if @error <= study.budget_ps { return study.holdover_seconds }
   @oscillator.holds_for(study.profiles[@profile_index], study.holdover_seconds, study.budget_ps)
 }
+
+// Rerun with just the holdover changed, a trial keeps the budget for its time, and breaks it in a
+// second more.
+pub proof fn rerun_agrees(study: Study, shorter: Study, seed: u64) {
+  require identical(
+    Study { ..shorter, holdover_seconds: 1 },
+    Study { ..study, holdover_seconds: 1 },
+  )
+  require shorter.holdover_seconds <= study.holdover_seconds
+  claim if run(study, seed) returns first and run(shorter, seed) returns second {
+    if shorter.holdover_seconds == first.holds_for(study) { second.error <= study.budget_ps }
+  }
+
+  claim if run(study, seed) returns first and run(shorter, seed) returns second {
+    if shorter.holdover_seconds == first.holds_for(study) + 1 { second.error > study.budget_ps }
+  }
+}
