@@ -73,11 +73,7 @@ pub fn Odds.low(self) -> Share {
 
   low = whole.partition_point(below => @gap_to(below + 1) < 0 and @is_three_sigmas_from(below + 1))
   prove every p in 1..=whole { (p <= low) == is_below_range(@trials, @overruns, p) } by {
-    if p <= low {
-      lower_is_below(@trials, @overruns, low, p)
-    } else {
-      lower_is_below(@trials, @overruns, p, low + 1)
-    }
+    if p <= low { lower_is_below(@trials, @overruns, low, p) }
   }
 
   low

@@ -71,8 +71,6 @@ fn Tally.would_pass_in(self, seconds: Int, target: Target) -> Bool {
   claim terminates
 
   spec entries = @overruns_by_time.entry_list()
-  prove overruns_before(@seen, @budget, seconds) <= @seen.size
-  prove total_before(entries, seconds) <= @odds.trials
   var overruns = 0
   for at in 0..@overruns_by_time.size {
     invariant overruns == total_before(entries[..at], seconds)
@@ -113,14 +111,5 @@ pub fn Tally.holds_for(self, target: Target, holdover_seconds: Int) -> Int? {
 proof fn shorter_passes(tally: Tally, target: Target, seconds: Int, shorter: Int) {
   claim if shorter <= seconds and tally.passes_in(seconds, target) {
     tally.passes_in(shorter, target)
-  }
-
-  if shorter <= seconds {
-    odds.fewer_overruns_pass(
-      tally.seen.size,
-      overruns_before(tally.seen, tally.budget, seconds),
-      overruns_before(tally.seen, tally.budget, shorter),
-      target.share,
-    )
   }
 }

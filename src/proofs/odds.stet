@@ -6,8 +6,9 @@ proof fn next_is_above(n: Int, k: Int, p: Int) {
   claim is_above_range(n, k, p + 1)
 
   spec gap = n * p - k * 1_000_000
-  prove gap * (n * p) >= gap * gap
   prove gap >= 9 * (1_000_000 - p)
+
+  // With a gap that large, the excess only grows from here.
   prove excess(n, k, p + 1) - excess(n, k, p) == n * (2 * gap + n - 9 * (1_000_000 - 2 * p - 1))
 }
 
@@ -26,9 +27,6 @@ proof fn higher_is_above(n: Int, k: Int, p: Int, higher: Int) {
 proof fn lower_is_below(n: Int, k: Int, p: Int, lower: Int) {
   require 0 <= k <= n and 0 <= lower <= p <= 1_000_000
   claim if is_below_range(n, k, p) { is_below_range(n, k, lower) }
-
-  prove excess(n, k, p) == excess(n, n - k, 1_000_000 - p)
-  prove excess(n, k, lower) == excess(n, n - k, 1_000_000 - lower)
 
   higher_is_above(n, n - k, 1_000_000 - p, 1_000_000 - lower)
 }

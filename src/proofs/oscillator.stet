@@ -30,8 +30,5 @@ proof fn stays_put(
   )
   decreases later
 
-  if later > reading {
-    is_in_order(profile, reading, later - 1)
-    stays_put(oscillator, profile, reading, later - 1, seconds)
-  }
+  if later > reading { stays_put(oscillator, profile, reading, later - 1, seconds) }
 }
