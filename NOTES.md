@@ -2,6 +2,7 @@
 
 ## Open questions about the spec
 - **Is `.5%` or `5.%` a target?** Taken as no: a point needs a digit on each side. Leading zeros are allowed.
+- **May a sweep's rounding change, so that a longer holdover never has a smaller error?** Taken as no, since sweep's reports have to stay as they are. With a frequency error of 0.017 ppb, a coefficient of -0.068 and a degree's warming in 20 s, the error peaks at exactly 42.5 ps after 5 s. That comes out as 43 ps in a holdover of 5 s, and as 42 ps in one of 6 s. Such a trial is still given a time that it keeps the budget for, and that it breaks a second later. But if a sigma of about 10^-16 of its mean put different trials on each side of such a tie, rule 8 might not hold. No study that breaks it has been found.
 
 ## Rules that must always hold
 1. The same seed gives me the same results, however many workers ran the trials and in whatever order.
@@ -34,5 +35,5 @@
 - Percentages are rounded against the part, so they agree with the percentiles: overruns up, and the cumulative column down. One overrun in 999 trials is 0.2%, as it misses 0.1%.
 - `qualify` has a row for each profile in the study's order, even where names repeat.
 - A `qualify` that's stopped gives its whole report for the trials that completed, even if there are none.
-- A trial holds for the longest holdover, in whole seconds and up to the study's own, that it wouldn't overrun. An error that breaks the budget and comes back has still broken it.
-- A billion trials of the example qualify in under 100 MB.
+- A trial whose error breaks the budget and comes back only holds until it first broke it.
+- A billion trials of the example qualify in under 100 MB, on any number of workers.

@@ -1,11 +1,12 @@
 # holdover
 
-Finds the odds that an oscillator overruns its time budget after its receiver loses the satellite reference. It runs Monte Carlo trials on every core, and prints the overrun fraction, the 50th, 99th and 99.9th percentiles, a histogram, and the seeds of the ten worst trials.
+Finds the odds that an oscillator overruns its time budget after its receiver loses the satellite reference. It runs Monte Carlo trials on every core, and prints the overrun fraction, the 50th, 99th and 99.9th percentiles, a histogram, and the seeds of the ten worst trials. It can also qualify a part against a target, profile by profile.
 
     stet build                                              # writes tmp/main
     tmp/main sweep examples/ocxo.json                       # 500,000 trials
     tmp/main trial examples/ocxo.json 10879834009027984434  # its worst trial, alone
     tmp/main sweep examples/ocxo.json --trials 1000000000 --seed 7 --workers 2 --progress 1s
+    tmp/main qualify examples/ocxo.json --target 0.1%       # a verdict for each profile
 
 The first sweep's report begins:
 
@@ -21,9 +22,37 @@ The first sweep's report begins:
 
 Press Ctrl-C to stop a sweep partway. You get the report for the trials that completed, which has the same results as a sweep of just that many. `--progress` prints the results so far to standard error.
 
-It exits with 0 after a report, whatever the odds, or by the signal that stopped the sweep. 1 means that a time error was too large to record, 2 a bad option or study, and 3 that the report couldn't be written. A stopped sweep ends by its signal even then, and says on standard error that the report is incomplete.
+A sweep exits with 0 after a report, whatever the odds, or by the signal that stopped the sweep. 1 means that a time error was too large to record, 2 a bad option or study, and 3 that the report couldn't be written. A stopped sweep ends by its signal even then, and says on standard error that the report is incomplete.
 
 A saved seed may rerun slightly differently after an upgrade. The last digits of a random draw can change between releases of Stet, which could move a time error by a picosecond.
+
+## Qualifying a part
+`qualify` takes all of sweep's options, and runs the very trials that sweep would. `--target` is the overrun fraction that's allowed in each profile. It's required, has at most four decimal places and a percent sign, and lies above 0% and below 100%. The command above prints:
+
+    sweep seed  1
+    trials      500,000
+    budget      1,500,000 ps
+    overruns    40,006 (8.0012%)
+    target      0.1000%
+    holds for   45,287 s
+    verdict     fail
+
+    profile          trials  overruns       low      high  holds for  verdict        worst trial seed
+    equipment room  166,349       178   0.0855%   0.1340%   84,999 s  undecided   4105549391774566741
+    street cabinet  167,069    16,704   9.7802%  10.2206%   45,287 s  fail        2880733142634348821
+    cooling fails   166,582    23,124  13.6292%  14.1376%   54,396 s  fail       10879834009027984434
+
+| Column | Meaning |
+|-|-|
+| `trials`, `overruns` | The n trials that drew this profile, and the k of them that overran |
+| `low`, `high` | The ends of the three-sigma Wilson range, which is every fraction p with (k − np)² ≤ 9np(1 − p). Low is rounded down, and high up. With no trials they're 0% and 100% |
+| `holds for` | The longest holdover, in whole seconds and up to the study's own, for which these trials would pass. It's `unknown` if they're too few to pass even with no overruns, and otherwise `0 s` if even one second wouldn't pass |
+| `verdict` | `pass` if high is at or below the target, `fail` if low is at or above it, and else `undecided`, which more trials may settle |
+| `worst trial seed` | That of the profile's worst trial, with a tie going to the lower index, or `-` with no trials |
+
+The part fails if any profile fails, passes if all pass, and is else undecided. It holds for the least of the rows' times, or `unknown` if any is. The exit code is 0 for pass, 4 for fail and 5 for undecided. Codes 1 to 3 and ending by a signal take precedence, and mean what they do for a sweep. Stopping and `--progress` work as they do there.
+
+It keeps a count for each second in which a trial of each profile first overran. So a billion trials of the example take 13 MB and about a minute on four cores, but a long holdover can take much more: 1.4 GB for a year with 80 million overruns.
 
 ## The study
 A study is a JSON file, such as [examples/ocxo.json](examples/ocxo.json).
@@ -61,16 +90,27 @@ Proved of the steps of a sweep:
 - Each trial that's recorded has the seed of its index, and the error that a rerun of that seed gives.
 - Two tallies of the same trials of a sweep have the same buckets, overruns and worst list, in whatever order the trials were recorded.
 
+Proved of qualifying:
+- Low and high are the exact ends of the range, rounded outward, for any counts. A profile passes exactly when its whole range is at or below the target, and fails exactly when it's at or above it.
+- A part passes exactly when every profile does, and fails exactly when any does. It holds for the least of the rows' times, or is unknown if any is. Its report only gives exit code 0 if every profile passed.
+- Each trial is counted in the tally of the profile that it drew and in no other, with the time that `trial` gives for its seed. The tallies' trials and overruns always add up to the histogram's. A tally's worst trial is its worst, with a tie going to the lower index.
+- If a trial holds for T seconds, a rerun with just the holdover changed keeps the budget with T, unless T is 0. It overruns with T + 1, unless T is the study's own.
+- Counting as overruns just the trials that hold for less, a profile passes every holdover up to its time, and no longer one up to the study's own. Its time is unknown exactly when it wouldn't pass with no overruns.
+
 The compiler also checks that a trial can reach nothing but its study and its seed, and that its seed comes only from the sweep's seed and its index.
 
 The proofs stop at one worker, or one step on the shared tally, and trust Stet's threads and locks. They say nothing about whether a trial's time error is right. A count that overflowed would end the program at run time, and not wrap.
 
 Only tested:
 - That the steps add up to a whole sweep: the workers are only told to stop if the sweep is, and the results are those of running the trials in order, on any number of workers and after a stop. Simulations vary their order, and check the totals at every step.
+- That a trial keeps the budget in every holdover that's shorter than its time, and in none that's longer, and so that a profile passes when it's qualified again with its time, and not with a second more. Floating-point rounding can upset the first, if a peak is half a picosecond over the budget to some 15 digits. NOTES.md has an example.
+- That `qualify` reports the same trials as a sweep, on any number of workers and after a stop.
 - That each snapshot for `--progress` has the results of the trials in it.
 - That each worker has a thread of its own, and that by default there's one for each core. That script needs /proc.
 - That a batch has some thousands of steps, whatever the profiles are, so that workers seldom wait for each other. Nothing times the threads, and with a million buckets more of them don't help.
 - That each signal gets a whole report from the built program, and that Ctrl-C does even if the report is read late or the progress is never read.
 - The time errors themselves, against worked examples and a model that takes tiny steps, the distributions of the draws, and that the budget and the edges don't change a trial.
 - That the printed percentages agree with the printed percentiles.
-- Reading the study and the command line, the printed reports, and that a printed seed reruns its trial.
+- Reading the study, the target and the rest of the command line, the printed reports, exit codes 4 and 5, and that a printed seed reruns its trial.
+
+Memory and speed were measured by hand.
