@@ -17,7 +17,8 @@ pub data Plan {
   seed: u64,
   trials: Positive,
   workers: Workers,
-  by_profile: Bool = false,  // Also tally each profile by itself, which takes longer.
+  by_profile: Bool = false,        // Also tally each profile by itself, which takes longer.
+  max_overruns: Positive? = none,  // End with the trial that brings the overruns to this many.
 }
 
 // The results at one instant.
@@ -35,6 +36,9 @@ data Entry { outcome: Outcome, holding: Holding? }
 // The trials whose indexes are in `start..end`.
 data Batch { start: Int, end: Int } where 0 <= start < end
 
+// A batch that has been run. If a trial failed, it only has the entries before that one.
+data Finished { batch: Batch, entries: List<Entry> }
+
 type Scoreboard {
   histogram: Histogram,
   worst: Worst = Worst.new(),
@@ -42,6 +46,10 @@ type Scoreboard {
   planned: Positive,
   batch_size: Positive,
   handed_out: Int = 0,
+  max_overruns: Positive?,
+
+  // The batches that were handed in before their turn, by where they start.
+  backlog: Map<Int, Finished> = Map(),
 }
   claim 0 <= @handed_out <= @planned
 
@@ -60,7 +68,7 @@ type Scoreboard {
       and @histogram.edges == old @histogram.edges
   }
 
-locked port Board = Scoreboard { next_batch, add, snapshot, results }
+locked port Board = Scoreboard { next_batch, add, hand_in, snapshot, results }
 
 fn Scoreboard.new(study: Study, plan: Plan) -> Scoreboard {
   claim study.fits(result.histogram) and result.worst.seen == []
@@ -78,8 +86,11 @@ fn Scoreboard.new(study: Study, plan: Plan) -> Scoreboard {
     tallies: if plan.by_profile { study.profiles.map(_ => Tally.new(study.budget_ps)) } else { [] },
     planned: plan.trials,
     batch_size: (steps_per_batch * study.profiles.size).ceil_div(all_steps * passes),
+    max_overruns: plan.max_overruns,
   }
 }
+
+fn Scoreboard.is_at_limit(self) -> Bool { @histogram.overruns == @max_overruns }
 
 fn Scoreboard.next_batch(edit self) -> Batch? {
   // Each batch starts where the last one ended, so no trial is skipped or handed out twice.
@@ -91,13 +102,13 @@ fn Scoreboard.next_batch(edit self) -> Batch? {
 
   claim @worst.seen == old @worst.seen
 
-  if @handed_out == @planned { return none }
+  if @handed_out == @planned or @is_at_limit() { return none }
   start = @handed_out
   @handed_out += min(@batch_size, @planned - start)
   Batch { start, end: @handed_out }
 }
 
-fn Scoreboard.add(edit self, entry: Entry) {
+fn Scoreboard.count(edit self, entry: Entry) {
   require (entry.holding is none) == @tallies.is_empty()
   claim @worst.seen == old @worst.seen + [entry.outcome] and @handed_out == old @handed_out
 
@@ -115,6 +126,28 @@ fn Scoreboard.add(edit self, entry: Entry) {
   @worst.add(entry.outcome)
   if entry.holding is some(holding) {
     @tallies[holding.profile_index].add(entry.outcome, holding.seconds)
+  }
+}
+
+// With no limit, trials can be recorded in any order.
+fn Scoreboard.add(edit self, entry: Entry) {
+  require @max_overruns is none
+  claim @worst.seen == old @worst.seen + [entry.outcome] and @handed_out == old @handed_out
+
+  @count(entry)
+}
+
+// Whether a trial comes before the limit depends on all the earlier ones. So this records batches
+// in the order of their indexes, whichever finishes first, and drops the trials after the limit.
+fn Scoreboard.hand_in(edit self, take finished: Finished) fails trial.ErrorTooLarge {
+  @backlog.put(finished.batch.start, finished)
+  while not @is_at_limit() and @backlog.swap_remove(@histogram.trials) is some(due) {
+    for entry in due.entries {
+      @count(entry)
+      if @is_at_limit() { return }
+    }
+
+    if @histogram.trials < due.batch.end { fail trial.ErrorTooLarge {} }
   }
 }
 
@@ -148,6 +181,19 @@ spec fn has_own_holding(entry: Entry, study: Study, plan: Plan) -> Bool {
     and holding.seconds == rerun.holds_for(study)
 }
 
+fn run_one(study: Study, plan: Plan, index: Int) -> Entry uses nothing {
+  seed = trial.seed_of(plan.seed, index)
+  ran = trial.run(study, seed)
+  Entry {
+    outcome: Outcome { index, seed, error: ran.error },
+    holding: if plan.by_profile {
+      Holding { profile_index: ran.profile_index, seconds: ran.holds_for(study) }
+    } else {
+      none
+    },
+  }
+}
+
 fn run_batch(study: Study, plan: Plan, batch: Batch) -> List<Entry> uses nothing {
   claim if succeeds {
     result.map(entry => entry.outcome.index) == range_list(batch.start, batch.end)
@@ -156,19 +202,18 @@ fn run_batch(study: Study, plan: Plan, batch: Batch) -> List<Entry> uses nothing
       }
   }
 
-  List.filled_by(batch.end - batch.start, offset => {
-    index = batch.start + offset
-    seed = trial.seed_of(plan.seed, index)
-    ran = trial.run(study, seed)
-    Entry {
-      outcome: Outcome { index, seed, error: ran.error },
-      holding: if plan.by_profile {
-        Holding { profile_index: ran.profile_index, seconds: ran.holds_for(study) }
-      } else {
-        none
-      },
-    }
-  })
+  List.filled_by(batch.end - batch.start, offset => run_one(study, plan, batch.start + offset))
+}
+
+// A trial that fails may turn out to lie after the limit, so it only ends its batch.
+fn run_until_failure(study: Study, plan: Plan, batch: Batch) -> Finished uses nothing {
+  var entries = List<Entry>()
+  entries.reserve(batch.end - batch.start)
+  for index in batch.start..batch.end {
+    entries.push(run_one(study, plan, index) catch trial.ErrorTooLarge(_) { break })
+  }
+
+  Finished { batch, entries }
 }
 
 // The block takes the lock once for the whole batch, so no snapshot finds a part of one.
@@ -202,7 +247,11 @@ fn work(study: Study, plan: Plan) {
   claim if succeeds { is_stopped returned true or Board.next_batch returned none }
 
   while not is_stopped() and Board.next_batch() is some(batch) {
-    record(run_batch(study, plan, batch))
+    if plan.max_overruns is none {
+      record(run_batch(study, plan, batch))
+    } else {
+      Board.hand_in(run_until_failure(study, plan, batch))
+    }
   }
 }
 

@@ -1,3 +1,4 @@
+import random
 import sim
 import ./odds { Odds, Target }
 import ./profile { Profile }
@@ -275,4 +276,91 @@ test "whatever the profiles are, a batch takes some thousands of steps" (
   }
 
   expect 1000 <= steps / 10 <= 10_000
+}
+
+// The plain model: runs the trials one after another, and says how many it took to reach the limit.
+fn trials_to_limit(study: Study, plan: Plan) -> Size {
+  var trials = 0, overruns = 0
+  while trials < plan.trials and overruns != plan.max_overruns {
+    if trial.run(study, trial.seed_of(plan.seed, trials)).error > study.budget_ps { overruns += 1 }
+    trials += 1
+  }
+
+  trials
+}
+
+test "a sweep with a limit ends with the trial that reaches it, for any number of workers" {
+  // The last limit is more than the trials can reach.
+  plan = Plan { seed: 7, trials: 9000, workers: each(1, 3, 256), max_overruns: each(1, 900, 9000) }
+  expect_results_of(run_unwatched(ocxo(), plan), ocxo(), plan.seed, trials_to_limit(ocxo(), plan))
+}
+
+fn is_within_limit(plan: Plan) -> Bool {
+  histogram = Board.snapshot().histogram
+  totals_agree() and rows_add_up() and histogram.trials <= trials_to_limit(ocxo(), plan)
+}
+
+test "however the workers interleave, no step passes the limit and the results are the same" {
+  plan = Plan { seed: 7, trials: 60, workers: 3, by_profile: true, max_overruns: each(1, 2, 3, 4) }
+  with Board = contended_board(plan) {
+    always(() => is_within_limit(plan), () => simulate(only: [], () => run_workers(ocxo(), plan)))
+    expect Board.snapshot().histogram.overruns == plan.max_overruns
+    expect_profiles_of(Board.results(), ocxo(), plan.seed, trials_to_limit(ocxo(), plan))
+  }
+}
+
+test "a sweep that's stopped short of its limit loses no batch that finished early" {
+  plan = Plan { seed: 7, trials: Int.max_value(), workers: 3, max_overruns: Int.max_value() }
+  stop_after = each(0, 1, 15)
+
+  // The sweep is endless, so a simulation would take a very late stop for a hang.
+  sim.set_max_delay(100us)
+  with Board = contended_board(plan) {
+    always(totals_agree, () => simulate(only: [], () => run_until(stop_after, plan)))
+    stopped = Board.snapshot()
+    expect stopped.histogram.trials >= stop_after
+    expect_results_of(stopped, ocxo(), plan.seed, stopped.histogram.trials)
+    expect Board.next_batch()?.start == stopped.histogram.trials
+  }
+}
+
+type Limit = Int where 1 <= it <= 12
+
+test "in whatever order batches are handed in, the results are those of the first trials" (
+  seed: u64,
+  limit: Limit,
+) {
+  plan = Plan { seed, trials: 41, workers: 1, by_profile: true, max_overruns: limit }
+  var board = Scoreboard { ..Scoreboard.new(ocxo(), plan), batch_size: 3 }
+  var batches = List<Batch>(), rng = random.new(seed)
+  while board.next_batch() is some(batch) { batches.push(batch) }
+  rng.shuffle(edit batches)
+
+  last = trials_to_limit(ocxo(), plan)
+  for at, batch in batches {
+    board.hand_in(run_until_failure(ocxo(), plan, batch))
+    first_missing = batches[at + 1..].map(later => later.start).min() else plan.trials
+    expect_profiles_of(board.results(), ocxo(), seed, min(first_missing, last))
+  }
+}
+
+test "a trial that can't be recorded only fails a sweep that gets as far as it" {
+  // Every trial overruns, so the limit is a number of trials.
+  absurd = Study { ..ocxo(), frequency_error_ppb: Spread { sigma: 5e10 } }
+  seed: u64 = each(7, 8, 9)
+  failing = List.filled_by(200, index => trial.seed_of(seed, index)).find_where(its_seed => {
+    _ = trial.run(absurd, its_seed) catch _ { return true }
+    false
+  }) else panic("no trial fails")
+
+  plan = Plan { seed, trials: 200, workers: 3, max_overruns: failing }
+  with Board = Scoreboard { ..Scoreboard.new(absurd, plan), batch_size: each(2, 3, 200) } {
+    simulate(only: [], () => run_workers(absurd, plan))
+    expect_results_of(Board.snapshot(), absurd, seed, failing)
+  }
+
+  further = Plan { ..plan, max_overruns: failing + 1 }
+  with Board = Scoreboard { ..Scoreboard.new(absurd, further), batch_size: 2 } {
+    expect simulate(only: [], () => run_workers(absurd, further)) fails trial.ErrorTooLarge {}
+  }
 }
