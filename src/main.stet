@@ -24,6 +24,7 @@ type Command =
 
 data SweepOptions {
   trials: sweep.Positive = 500_000,  // how many trials to run
+  max_overruns: sweep.Positive?,  // end with the trial that brings the overruns to this many
   seed: u64 = 1,  // the same seed gives the same results
   workers: sweep.Workers?,  // how many threads to use, if not one for each core
   progress: Interval?,  // print the results so far to standard error this often, as in 5s
@@ -76,6 +77,7 @@ fn run_sweep(path: Path, options: SweepOptions, target: Target?) -> u8 {
   claim before sweep.run(_, its_plan) {
     its_plan.seed == options.seed
       and its_plan.trials == options.trials
+      and its_plan.max_overruns == options.max_overruns
       and its_plan.by_profile == (target is not none)
       and if options.workers is some(workers) { its_plan.workers == workers }
   }
@@ -86,6 +88,7 @@ fn run_sweep(path: Path, options: SweepOptions, target: Target?) -> u8 {
     trials: options.trials,
     workers: options.workers else cores.count(),
     by_profile: target is not none,
+    max_overruns: options.max_overruns,
   }
 
   (exit_code, received) = sockets.until_signal([:int, :term, :hup], time_to_stop, () => {

@@ -63,7 +63,11 @@ fn percentile(histogram: Histogram, level: Level) -> Text {
 // These lines begin the report of a sweep, and that of a qualification.
 fn totals(plan: Plan, histogram: Histogram) -> List<List<Text>> {
   var trials = histogram.trials.with_commas()
-  if histogram.trials < plan.trials { trials += " of {plan.trials.with_commas()}, stopped early" }
+  if histogram.trials < plan.trials {
+    when = if histogram.overruns == plan.max_overruns { "at the overrun limit" } else { "early" }
+    trials += " of {plan.trials.with_commas()}, stopped {when}"
+  }
+
   [
     ["sweep seed", "{plan.seed}"],
     ["trials", trials],

@@ -108,6 +108,17 @@ test "a sweep that's a single trial short says that it was stopped" {
   expect report.lines()[1] == "trials      999 of 1,000, stopped early"
 }
 
+test "a sweep is only said to have stopped at its limit if it reached it with trials left" {
+  snapshot = Snapshot { histogram: histogram_of([5, 1600, 1600]), worst: [] }
+  (trials, max_overruns, expected) = each(
+    (4, 2, "trials      3 of 4, stopped at the overrun limit"),
+    (4, 3, "trials      3 of 4, stopped early"),
+    (3, 2, "trials      3"),
+    (3, 3, "trials      3"),
+  )
+  expect of_sweep(Plan { ..plan, trials, max_overruns }, snapshot).lines()[1] == expected
+}
+
 test "a listed trial's error, index and seed are printed in full" (outcome: Outcome) {
   expect worst_trials([outcome]).replace(",", "").lines()[1].words().list()
     == ["{outcome.error}", "{outcome.index}", "{outcome.seed}"]
