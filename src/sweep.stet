@@ -10,6 +10,10 @@ import ./worst { Outcome, Worst }
 // This is enough work to make locking rare, and little enough to share evenly and stop promptly.
 const steps_per_batch = 4096
 
+// Once the workers are this many trials ahead of the one that's due, they wait, to save memory.
+const max_lead = 100_000
+const backlog_has_room = tasks.Notify.new()
+
 pub type Positive = Int where it >= 1
 pub type Workers = Int where 1 <= it <= 256  // The runtime can't start more.
 
@@ -36,8 +40,8 @@ data Entry { outcome: Outcome, holding: Holding? }
 // The trials whose indexes are in `start..end`.
 data Batch { start: Int, end: Int } where 0 <= start < end
 
-// A batch that has been run. If a trial failed, it only has the entries before that one.
-data Finished { batch: Batch, entries: List<Entry> }
+// A trial that hasn't been recorded yet. One that failed may still turn out to lie after the limit.
+type Pending = running | ran(Entry) | failed
 
 type Scoreboard {
   histogram: Histogram,
@@ -48,8 +52,9 @@ type Scoreboard {
   handed_out: Int = 0,
   max_overruns: Positive?,
 
-  // The batches that were handed in before their turn, by where they start.
-  backlog: Map<Int, Finished> = Map(),
+  // With a limit, the trials that come after those recorded, up to the last that was handed in.
+  backlog: Deque<Pending> = Deque(),
+  max_lead: Positive = max_lead,
 }
   claim 0 <= @handed_out <= @planned
 
@@ -68,7 +73,7 @@ type Scoreboard {
       and @histogram.edges == old @histogram.edges
   }
 
-locked port Board = Scoreboard { next_batch, add, hand_in, snapshot, results }
+locked port Board = Scoreboard { next_batch, add, hand_in, has_room, snapshot, results }
 
 fn Scoreboard.new(study: Study, plan: Plan) -> Scoreboard {
   claim study.fits(result.histogram) and result.worst.seen == []
@@ -137,18 +142,24 @@ fn Scoreboard.add(edit self, entry: Entry) {
   @count(entry)
 }
 
-// Whether a trial comes before the limit depends on all the earlier ones. So this records batches
-// in the order of their indexes, whichever finishes first, and drops the trials after the limit.
-fn Scoreboard.hand_in(edit self, take finished: Finished) fails trial.ErrorTooLarge {
-  @backlog.put(finished.batch.start, finished)
-  while not @is_at_limit() and @backlog.swap_remove(@histogram.trials) is some(due) {
-    for entry in due.entries {
-      @count(entry)
-      if @is_at_limit() { return }
-    }
+// Whether a trial comes before the limit depends on all the earlier ones. So this records trials in
+// the order of their indexes, whichever finishes first, and leaves out those after the limit.
+fn Scoreboard.hand_in(edit self, start: Int, ended: [Pending]) fails trial.ErrorTooLarge {
+  first = start - @histogram.trials
+  while @backlog.size < first + ended.size { @backlog.push_back(:running) }
+  for offset, each in ended { @backlog[first + offset] = each }
 
-    if @histogram.trials < due.batch.end { fail trial.ErrorTooLarge {} }
+  while not @is_at_limit() and @backlog.first() is some(:ran(entry)) {
+    @count(entry)
+    _ = @backlog.pop_front()
   }
+
+  if not @is_at_limit() and @backlog.first() is some(:failed) { fail trial.ErrorTooLarge {} }
+}
+
+// At the limit, the backlog will never be recorded, so there's nothing to wait for.
+fn Scoreboard.has_room(self) -> Bool {
+  @handed_out - @histogram.trials < @max_lead or @is_at_limit()
 }
 
 fn Scoreboard.snapshot(self) -> Snapshot {
@@ -205,15 +216,10 @@ fn run_batch(study: Study, plan: Plan, batch: Batch) -> List<Entry> uses nothing
   List.filled_by(batch.end - batch.start, offset => run_one(study, plan, batch.start + offset))
 }
 
-// A trial that fails may turn out to lie after the limit, so it only ends its batch.
-fn run_until_failure(study: Study, plan: Plan, batch: Batch) -> Finished uses nothing {
-  var entries = List<Entry>()
-  entries.reserve(batch.end - batch.start)
-  for index in batch.start..batch.end {
-    entries.push(run_one(study, plan, index) catch trial.ErrorTooLarge(_) { break })
-  }
-
-  Finished { batch, entries }
+fn try_batch(study: Study, plan: Plan, batch: Batch) -> List<Pending> uses nothing {
+  List.filled_by(batch.end - batch.start, offset => {
+    :ran(run_one(study, plan, batch.start + offset) catch trial.ErrorTooLarge(_) { return :failed })
+  })
 }
 
 // The block takes the lock once for the whole batch, so no snapshot finds a part of one.
@@ -222,6 +228,16 @@ fn record(entries: [Entry]) {
 
   atomic Board {
     for entry in entries { Board.add(entry) }
+  }
+}
+
+// A worker only waits with nothing in hand, so the batch that's due is always being run.
+fn record_in_order(start: Int, ended: [Pending]) {
+  Board.hand_in(start, ended)
+  if Board.has_room() {
+    backlog_has_room.wake_all()
+  } else {
+    _ = backlog_has_room.wait_until(() => Board.has_room())
   }
 }
 
@@ -250,7 +266,7 @@ fn work(study: Study, plan: Plan) {
     if plan.max_overruns is none {
       record(run_batch(study, plan, batch))
     } else {
-      Board.hand_in(run_until_failure(study, plan, batch))
+      record_in_order(batch.start, try_batch(study, plan, batch))
     }
   }
 }

@@ -46,9 +46,9 @@ fn totals_agree() -> Bool {
     and worst.count(outcome => outcome.error > histogram.budget) == min(histogram.overruns, 10)
 }
 
-// Tiny batches give the workers many chances to overtake each other.
+// Tiny batches give the workers many chances to overtake each other, and to wait.
 fn contended_board(plan: Plan) -> Scoreboard {
-  Scoreboard { ..Scoreboard.new(ocxo(), plan), batch_size: 2 }
+  Scoreboard { ..Scoreboard.new(ocxo(), plan), batch_size: 2, max_lead: 8 }
 }
 
 test "the results are those of running the trials in order, for any number of workers" {
@@ -309,7 +309,7 @@ test "however the workers interleave, no step passes the limit and the results a
   }
 }
 
-test "a sweep that's stopped short of its limit loses no batch that finished early" {
+test "a sweep that's stopped short of its limit loses no trial that finished early" {
   plan = Plan { seed: 7, trials: Int.max_value(), workers: 3, max_overruns: Int.max_value() }
   stop_after = each(0, 1, 15)
 
@@ -338,7 +338,7 @@ test "in whatever order batches are handed in, the results are those of the firs
 
   last = trials_to_limit(ocxo(), plan)
   for at, batch in batches {
-    board.hand_in(run_until_failure(ocxo(), plan, batch))
+    board.hand_in(batch.start, try_batch(ocxo(), plan, batch))
     first_missing = batches[at + 1..].map(later => later.start).min() else plan.trials
     expect_profiles_of(board.results(), ocxo(), seed, min(first_missing, last))
   }
@@ -362,5 +362,43 @@ test "a trial that can't be recorded only fails a sweep that gets as far as it" 
   further = Plan { ..plan, max_overruns: failing + 1 }
   with Board = Scoreboard { ..Scoreboard.new(absurd, further), batch_size: 2 } {
     expect simulate(only: [], () => run_workers(absurd, further)) fails trial.ErrorTooLarge {}
+  }
+}
+
+// Holds on to the first batch until the other workers can't go on, and then calls `resume` with it.
+fn run_with_straggler(plan: Plan, resume: concurrent fn(Batch)) {
+  first = Board.next_batch() else panic("there's always a trial")
+  tasks.cancel_when(
+    () => run_workers(ocxo(), plan),
+    () => {
+      _ = tasks.sleep(1h)
+      expect not Board.has_room() and Board.snapshot().histogram.trials == 0
+      resume(first)
+    },
+  )
+}
+
+test "workers wait for one that falls behind, and go on when it catches up" {
+  // This seed's first trial overruns, so a limit of 1 is reached while the others are waiting.
+  plan = Plan { seed: 6, trials: Int.max_value(), workers: 3, max_overruns: each(1, 10) }
+  expect trials_to_limit(ocxo(), Plan { ..plan, max_overruns: 1 }) == 1
+  with Board = contended_board(plan) {
+    simulate(only: [], () => run_with_straggler(plan, first => {
+      record_in_order(first.start, try_batch(ocxo(), plan, first))
+      _ = tasks.sleep(forever)
+    }))
+
+    expect_results_of(Board.snapshot(), ocxo(), plan.seed, trials_to_limit(ocxo(), plan))
+  }
+}
+
+test "workers that are waiting can be stopped, and have only run a little way ahead" {
+  plan = Plan { seed: 7, trials: Int.max_value(), workers: 3, max_overruns: 1000 }
+  with Board = contended_board(plan) {
+    simulate(only: [], () => run_with_straggler(plan, _ => {}))
+    next = Board.next_batch() else panic("the sweep is endless")
+
+    // Each of the other two may have taken a batch just as the room ran out.
+    expect 8 <= next.start <= 8 + 2 * 2
   }
 }
