@@ -24,6 +24,12 @@ study 1 250000 > fine.json
 "$PROGRAM" sweep fine.json --trials 5000 > fine
 diff coarse fine
 
+# An overrun limit ends it at the same trial too, long before the trials would run out.
+"$PROGRAM" sweep coarse.json --max-overruns 100 --trials 1000000000 > coarse
+"$PROGRAM" sweep fine.json --max-overruns 100 --trials 1000000000 > fine
+diff coarse fine
+grep -q '^overruns    100 ' fine
+
 # The printed buckets add up to the trials, and those above the budget to the overruns.
 study 86400 5 > buckets.json
 "$PROGRAM" sweep buckets.json > report
