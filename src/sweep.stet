@@ -66,8 +66,21 @@ type Scoreboard {
   claim @tallies.size == 0
     or (@tallies.sum(tally => tally.odds.trials) == @histogram.trials
       and @tallies.sum(tally => tally.odds.overruns) == @histogram.overruns)
+
+  // With a limit, it has the first trials in order, and none after the one that reached the limit.
+  claim if @max_overruns is some(limit) {
+    @histogram.overruns <= limit
+      and (@histogram.overruns < limit
+        or @worst.seen[@worst.seen.size - 1].error > @histogram.budget)
+      and every at, outcome in @worst.seen { outcome.index == at }
+  }
+  claim every at in 0..@backlog.size {
+    if @backlog[at] is :ran(entry) { entry.outcome.index == @histogram.trials + at }
+  }
+  claim @max_overruns is not none or @backlog.size == 0
   claim every method {
     @planned == old @planned
+      and @max_overruns == old @max_overruns
       and @tallies.size == old @tallies.size
       and @histogram.budget == old @histogram.budget
       and @histogram.edges == old @histogram.edges
@@ -78,6 +91,7 @@ locked port Board = Scoreboard { next_batch, add, hand_in, has_room, snapshot, r
 fn Scoreboard.new(study: Study, plan: Plan) -> Scoreboard {
   claim study.fits(result.histogram) and result.worst.seen == []
   claim result.planned == plan.trials and result.handed_out == 0
+  claim result.max_overruns == plan.max_overruns and result.backlog.size == 0
   claim result.tallies.size == if plan.by_profile { study.profiles.size } else { 0 }
 
   // The profiles are equally likely, so a trial takes the mean of their steps.
@@ -95,17 +109,22 @@ fn Scoreboard.new(study: Study, plan: Plan) -> Scoreboard {
   }
 }
 
-fn Scoreboard.is_at_limit(self) -> Bool { @histogram.overruns == @max_overruns }
+fn Scoreboard.is_at_limit(self) -> Bool {
+  claim result == (@max_overruns is some(limit) and @histogram.overruns >= limit)
+
+  @histogram.overruns == @max_overruns
+}
 
 fn Scoreboard.next_batch(edit self) -> Batch? {
   // Each batch starts where the last one ended, so no trial is skipped or handed out twice.
   claim if result is some(batch) {
     batch.start == old @handed_out and batch.start < batch.end and batch.end == @handed_out
   } else {
-    old @handed_out == @planned and @handed_out == @planned
+    @handed_out == old @handed_out
   }
 
-  claim @worst.seen == old @worst.seen
+  claim (result is none) == (old @handed_out == @planned or @is_at_limit())
+  claim @worst.seen == old @worst.seen and @backlog == old @backlog
 
   if @handed_out == @planned or @is_at_limit() { return none }
   start = @handed_out
@@ -113,24 +132,35 @@ fn Scoreboard.next_batch(edit self) -> Batch? {
   Batch { start, end: @handed_out }
 }
 
-fn Scoreboard.count(edit self, entry: Entry) {
-  require (entry.holding is none) == @tallies.is_empty()
-  claim @worst.seen == old @worst.seen + [entry.outcome] and @handed_out == old @handed_out
-
-  // It goes in its own profile's tally, and in no other.
-  claim every at, tally in @tallies {
+// True if the entry has gone in its own profile's tally, and in no other.
+spec fn is_tallied(entry: Entry, earlier: [Tally], later: [Tally]) -> Bool {
+  later.size == earlier.size and every at, tally in later {
     if entry.holding is some(holding) and holding.profile_index == at {
       tally.seen
-        == (old @tallies)[at].seen + [Timed { outcome: entry.outcome, holds_for: holding.seconds }]
+        == earlier[at].seen + [Timed { outcome: entry.outcome, holds_for: holding.seconds }]
     } else {
-      tally.seen == (old @tallies)[at].seen
+      tally.seen == earlier[at].seen
     }
   }
+}
 
-  @histogram.add(entry.outcome.error)
-  @worst.add(entry.outcome)
+// It takes the scoreboard's fields, since `add_due` calls it while the type's claims don't hold.
+fn count(entry: Entry, edit histogram: Histogram, edit worst: Worst, edit tallies: List<Tally>) {
+  require (entry.holding is none) == tallies.is_empty()
+  claim histogram.trials == old histogram.trials + 1
+  claim if tallies.size > 0 {
+    tallies.sum(tally => tally.odds.trials) == (old tallies).sum(tally => tally.odds.trials) + 1
+  }
+
+  claim if tallies.size > 0 and every tally in old tallies { tally.budget == histogram.budget } {
+    tallies.sum(tally => tally.odds.overruns) - (old tallies).sum(tally => tally.odds.overruns)
+      == histogram.overruns - old histogram.overruns
+  }
+
+  histogram.add(entry.outcome.error)
+  worst.add(entry.outcome)
   if entry.holding is some(holding) {
-    @tallies[holding.profile_index].add(entry.outcome, holding.seconds)
+    tallies[holding.profile_index].add(entry.outcome, holding.seconds)
   }
 }
 
@@ -138,22 +168,78 @@ fn Scoreboard.count(edit self, entry: Entry) {
 fn Scoreboard.add(edit self, entry: Entry) {
   require @max_overruns is none
   claim @worst.seen == old @worst.seen + [entry.outcome] and @handed_out == old @handed_out
+  claim is_tallied(entry, old @tallies, @tallies)
 
-  @count(entry)
+  count(entry, edit @histogram, edit @worst, edit @tallies)
+}
+
+// What the backlog has for a trial that hasn't been recorded.
+spec fn Scoreboard.pending(self, index: Int) -> Pending {
+  at = index - @histogram.trials
+  if 0 <= at < @backlog.size { @backlog[at] } else { :running }
+}
+
+// The same, once these trials have been handed in.
+spec fn Scoreboard.pending_with(self, start: Int, ended: [Pending], index: Int) -> Pending {
+  if start <= index < start + ended.size { ended[index - start] } else { @pending(index) }
+}
+
+fn is_numbered_from(start: Int, ended: [Pending]) -> Bool {
+  every offset, each in ended {
+    if each is :ran(entry) { entry.outcome.index == start + offset } else { true }
+  }
+}
+
+// Puts the trials in their places in the backlog.
+fn Scoreboard.hold(edit self, start: Int, ended: [Pending]) {
+  require @max_overruns is not none and start >= @histogram.trials
+  require is_numbered_from(start, ended)
+  claim every index: Int {
+    @pending(index) == (old self).pending_with(start, ended, index)
+  }
+
+  first = start - @histogram.trials
+  while @backlog.size < first + ended.size { @backlog.push_back(:running) }
+  for offset, each in ended { @backlog[first + offset] = each }
+}
+
+// Moves the entry from the front of the backlog to the tallies.
+fn Scoreboard.add_due(edit self, entry: Entry) {
+  proved require not @is_at_limit() and @pending(@histogram.trials) == :ran(entry)
+  claim @worst.seen == old @worst.seen + [entry.outcome] and @handed_out == old @handed_out
+  claim is_tallied(entry, old @tallies, @tallies)
+  claim every index: Int {
+    index < @histogram.trials or @pending(index) == (old self).pending(index)
+  }
+
+  @backlog.pop_front()
+  prove every at in 0..@backlog.size { @backlog[at] == (old @backlog)[at + 1] }
+  count(entry, edit @histogram, edit @worst, edit @tallies)
 }
 
 // Whether a trial comes before the limit depends on all the earlier ones. So this records trials in
 // the order of their indexes, whichever finishes first, and leaves out those after the limit.
 fn Scoreboard.hand_in(edit self, start: Int, ended: [Pending]) fails trial.ErrorTooLarge {
-  first = start - @histogram.trials
-  while @backlog.size < first + ended.size { @backlog.push_back(:running) }
-  for offset, each in ended { @backlog[first + offset] = each }
+  claim @handed_out == old @handed_out
 
-  while not @is_at_limit() and @backlog.first() is some(:ran(entry)) {
-    @count(entry)
-    _ = @backlog.pop_front()
+  // It only records what was handed in, and keeps all the rest.
+  claim before Scoreboard.add_due(_, entry) {
+    (old self).pending_with(start, ended, entry.outcome.index) == :ran(entry)
   }
 
+  claim @histogram.trials >= old @histogram.trials
+  claim every index: Int {
+    index < @histogram.trials or @pending(index) == (old self).pending_with(start, ended, index)
+  }
+
+  // Short of the limit, it only stops at a trial that's still running, or fails at one that failed.
+  claim if succeeds { @is_at_limit() or @pending(@histogram.trials) is :running }
+  claim if fails {
+    not @is_at_limit() and @pending(@histogram.trials) is :failed
+  }
+
+  @hold(start, ended)
+  while not @is_at_limit() and @backlog.first() is some(:ran(entry)) { @add_due(entry) }
   if not @is_at_limit() and @backlog.first() is some(:failed) { fail trial.ErrorTooLarge {} }
 }
 
@@ -216,7 +302,23 @@ fn run_batch(study: Study, plan: Plan, batch: Batch) -> List<Entry> uses nothing
   List.filled_by(batch.end - batch.start, offset => run_one(study, plan, batch.start + offset))
 }
 
+// True if these are what the trials from `start` on come to when they're rerun.
+spec fn are_genuine(start: Int, ended: [Pending], study: Study, plan: Plan) -> Bool {
+  every offset, each in ended {
+    match each {
+      :ran(entry) => entry.outcome.index == start + offset
+        and is_genuine(entry.outcome, study, plan.seed)
+        and has_own_holding(entry, study, plan)
+      :failed =>
+        trial.run(study, trial.seed_of(plan.seed, start + offset)) fails trial.ErrorTooLarge
+      :running => false
+    }
+  }
+}
+
 fn try_batch(study: Study, plan: Plan, batch: Batch) -> List<Pending> uses nothing {
+  claim result.size == batch.end - batch.start and are_genuine(batch.start, result, study, plan)
+
   List.filled_by(batch.end - batch.start, offset => {
     :ran(run_one(study, plan, batch.start + offset) catch trial.ErrorTooLarge(_) { return :failed })
   })
@@ -251,15 +353,24 @@ spec fn has_recorded_its_batches() -> Bool {
     == Board.next_batch.calls.flat_map(call => indexes_in(call.result else none))
 }
 
+// The same, of the trials that have been handed in.
+spec fn has_handed_in_its_batches() -> Bool {
+  Board.hand_in.calls.flat_map(
+    call => range_list(call.args.start, call.args.start + call.args.ended.size)
+  ) == Board.next_batch.calls.flat_map(call => indexes_in(call.result else none))
+}
+
 // This also gives the watcher its turn.
 fn is_stopped() -> Bool { not tasks.yield_now() }
 
 // A worker that's canceled finishes the batch that it has, so the completed trials are always the
 // first ones, with no gaps.
 fn work(study: Study, plan: Plan) {
-  claim if succeeds { has_recorded_its_batches() }
+  claim if succeeds and plan.max_overruns is none { has_recorded_its_batches() }
+  claim if succeeds and plan.max_overruns is not none { has_handed_in_its_batches() }
+  claim if plan.max_overruns is none { Board.hand_in never called } else { Board.add never called }
 
-  // It only gives up if it's stopped, or if no trials are left.
+  // It only gives up if it's stopped, or if no trials are left before the end or the limit.
   claim if succeeds { is_stopped returned true or Board.next_batch returned none }
 
   while not is_stopped() and Board.next_batch() is some(batch) {
@@ -288,6 +399,8 @@ pub fn run(
   claim before Board.add(entry) {
     is_genuine(entry.outcome, study, plan.seed) and has_own_holding(entry, study, plan)
   }
+
+  claim before Board.hand_in(start, ended) { are_genuine(start, ended, study, plan) }
 
   claim if succeeds and result.tallies.size > 0 {
     result.tallies.sum(tally => tally.odds.trials) == result.overall.histogram.trials
