@@ -5,6 +5,7 @@ proof fn next_is_above(n: Int, k: Int, p: Int) {
   require 0 <= k <= n and 0 <= p < 1_000_000 and is_above_range(n, k, p)
   claim is_above_range(n, k, p + 1)
 
+  // A fraction that's above the range is already this far above the one that was seen.
   spec gap = n * p - k * 1_000_000
   prove gap >= 9 * (1_000_000 - p)
 
