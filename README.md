@@ -6,6 +6,7 @@ Finds the odds that an oscillator overruns its time budget after its receiver lo
     tmp/main sweep examples/ocxo.json                       # 500,000 trials
     tmp/main trial examples/ocxo.json 10879834009027984434  # its worst trial, alone
     tmp/main sweep examples/ocxo.json --trials 1000000000 --seed 7 --workers 2 --progress 1s
+    tmp/main sweep examples/ocxo.json --max-overruns 100    # a quick first look
     tmp/main qualify examples/ocxo.json --target 0.1%       # a verdict for each profile
 
 The first sweep's report begins:
@@ -25,6 +26,15 @@ Press Ctrl-C to stop a sweep partway. You get the report for the trials that com
 A sweep exits with 0 after a report, whatever the odds, or by the signal that stopped the sweep. 1 means that a time error was too large to record, 2 a bad option or study, and 3 that the report couldn't be written. A stopped sweep ends by its signal even then, and says on standard error that the report is incomplete.
 
 A saved seed may rerun slightly differently after an upgrade. The last digits of a random draw can change between releases of Stet, which could move a time error by a picosecond.
+
+## Ending at enough overruns
+A hundred overruns give the odds to about a tenth of their size. With `--max-overruns N`, where N is at least 1, a `sweep` or a `qualify` ends with the trial that brings its overruns to N, counting all profiles together. The report is that of a run of just those trials, on any number of workers, apart from its second line:
+
+    trials      1,303 of 500,000, stopped at the overrun limit
+
+`--trials` is still the most that run, and if they all complete, the report is as it would be without the option. Reaching the limit is an ordinary end, with the usual exit code. A signal that comes short of it still gives `stopped early`. With a reading for every second of a day, those 1,303 trials take 0.3 s on four cores.
+
+A shorter holdover takes more trials to reach the limit. So to check a `holds for` time against the same trials, give their number as `--trials`.
 
 ## Qualifying a part
 `qualify` takes all of sweep's options, and runs the very trials that sweep would. `--target` is the overrun fraction that's allowed in each profile. It's required, has at most four decimal places and a percent sign, and lies above 0% and below 100%. The command above prints:
@@ -83,12 +93,17 @@ Proved of the tallies, for any budget, edges and time errors:
 - The histogram and that list are always of the same trials.
 
 Proved of the steps of a sweep:
-- It's planned with the `--seed`, `--trials` and `--workers` that were given, and unless it fails, it runs that many workers.
-- Each batch of trials that's handed to a worker starts where the last one ended, until all are handed out.
-- Unless a trial fails, a worker records each trial that it's handed once, and no others, even if it's stopped. Recording a trial counts it once and ranks it once.
-- Unless a trial fails, a worker only ends once it's told to stop or no trials are left.
+- It's planned with the `--seed`, `--trials`, `--max-overruns` and `--workers` that were given, and unless it fails, it runs that many workers.
+- Each batch of trials that's handed to a worker starts where the last one ended, until all are handed out or the overrun limit is reached.
+- Unless a trial fails, a worker records each trial that it's handed once, and no others, even if it's stopped. With an overrun limit, it hands each one in to wait its turn instead. Recording a trial counts it once and ranks it once.
+- Unless a trial fails, a worker only ends once it's told to stop, no trials are left or the overrun limit is reached.
 - Each trial that's recorded has the seed of its index, and the error that a rerun of that seed gives.
 - Two tallies of the same trials of a sweep have the same buckets, overruns and worst list, in whatever order the trials were recorded.
+
+Proved of the overrun limit:
+- The shared tally, and so every snapshot of it, never has more overruns than the limit. If it has that many, its last trial is an overrun.
+- It has the first so many trials, in order and with no gaps. That a batch's trials have the indexes that it's handed in under is also checked on every call.
+- A trial that's handed in is kept until it's recorded. Short of the limit, recording only pauses at a trial that's still running, and only fails at one whose error is too large. At the limit it never fails.
 
 Proved of qualifying:
 - Low and high are the exact ends of the range, rounded outward, for any counts. A profile passes exactly when its whole range is at or below the target, and fails exactly when it's at or above it.
@@ -105,6 +120,8 @@ Only tested:
 - That the steps add up to a whole sweep: the workers are only told to stop if the sweep is, and the results are those of running the trials in order, on any number of workers and after a stop. Simulations vary their order, and check the totals at every step.
 - That a trial keeps the budget in every holdover that's shorter than its time, and in none that's longer, and so that a profile passes when it's qualified again with its time, and not with a second more. Floating-point rounding can upset the first, if a peak is half a picosecond over the budget to some 15 digits. NOTES.md has an example.
 - That `qualify` reports the same trials as a sweep, on any number of workers and after a stop.
+- That those steps add up to a whole run with an overrun limit: workers that wait for a slow one always go on, and a report only has fewer overruns than the limit if the trials ran out or a signal came.
+- What a report's second line says about why the run ended.
 - That each snapshot for `--progress` has the results of the trials in it.
 - That each worker has a thread of its own, and that by default there's one for each core. That script needs /proc.
 - That a batch has some thousands of steps, whatever the profiles are, so that workers seldom wait for each other. Nothing times the threads, and with a million buckets more of them don't help.
