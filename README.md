@@ -84,50 +84,51 @@ The three terms are normal distributions, written as `{ "mean": 0.008, "sigma": 
 There's no step size to choose. A trial steps from one reading to the next, exactly apart from floating-point rounding, and finds a peak that lies between them. On four cores, 500,000 trials take 0.02 s for the example, and 36 s with a reading for every second of a day.
 
 ## What's proved, and what's tested
-Proved of the tallies, for any budget, edges and time errors:
+Proved of the histogram and the worst trials, for any budget, edges and time errors:
 - A new histogram has the study's budget, and its edges or else the default ones above. It has edges at 0 and at the budget plus 1 ps, and no others.
-- In every histogram, and so in every snapshot, the buckets add up to the trials, and the overruns are the total of the buckets above the budget.
+- Whenever the histogram is read, even during a run, the buckets add up to the trials, and the overruns are the total of the buckets above the budget.
 - Adding a time error counts it in the one bucket that it falls in, and in no other. It counts as an overrun exactly when it's more than the budget.
 - A percentile is the lowest edge that at least that fraction of the errors are below. It's "at least" the last edge only if there's no such edge. That the report asks for the fraction on each label is only tested.
 - The list of worst trials has the ten worst that were recorded, or all of them if there are fewer, in order. A tie goes to the lower index, even for tenth place, and a trial that's recorded once is never listed twice.
 - The histogram and that list are always of the same trials.
 
-Proved of the steps of a sweep:
-- It's planned with the `--seed`, `--trials`, `--max-overruns` and `--workers` that were given, and unless it fails, it runs that many workers.
-- Each batch of trials that's handed to a worker starts where the last one ended, until all are handed out or the overrun limit is reached.
-- Unless a trial fails, a worker records each trial that it's handed once, and no others, even if it's stopped. With an overrun limit, it hands each one in to wait its turn instead. Recording a trial counts it once and ranks it once.
-- Unless a trial fails, a worker only ends once it's told to stop, no trials are left or the overrun limit is reached.
-- Each trial that's recorded has the seed of its index, and the error that a rerun of that seed gives.
-- Two tallies of the same trials of a sweep have the same buckets, overruns and worst list, in whatever order the trials were recorded.
+A sweep hands out its trials to the workers in batches, and records them in one shared set of results. Proved of those steps, as long as no time error is too large to record:
+- The sweep uses the `--seed`, `--trials`, `--max-overruns` and `--workers` that were given.
+- Each batch starts where the last one ended, until all the trials are handed out or the overrun limit is reached.
+- A worker hands in each of its trials once, and no others, even if it's stopped. With no overrun limit, each is recorded at once. Recording a trial counts it once and ranks it once.
+- A worker only ends once it's told to stop, no trials are left or the overrun limit is reached.
+- Each recorded trial has the seed of its index, and the error that a rerun of that seed gives.
+- The same trials give the same buckets, overruns and worst list, in whatever order they're recorded.
 
-Proved of the overrun limit:
-- The shared tally, and so every snapshot of it, never has more overruns than the limit. If it has that many, its last trial is an overrun.
-- It has the first so many trials, in order and with no gaps. That a batch's trials have the indexes that it's handed in under is also checked on every call.
-- A trial that's handed in is kept until it's recorded. Short of the limit, recording only pauses at a trial that's still running, and only fails at one whose error is too large. At the limit it never fails.
+Proved of a run with an overrun limit:
+- The results never have more overruns than the limit, even during the run. If they have that many, their last trial is an overrun.
+- Trials are recorded in order from the first, with no gaps. A trial that finishes early is kept until its turn. Short of the limit, recording only waits for a trial that's still running.
+- Recording only gives up, for a time error that's too large, at a trial that comes before the limit and gives up when it's rerun alone too.
 
 Proved of qualifying:
 - Low and high are the exact ends of the range, rounded outward, for any counts. A profile passes exactly when its whole range is at or below the target, and fails exactly when it's at or above it.
-- A part passes exactly when every profile does, and fails exactly when any does. It holds for the least of the rows' times, or is unknown if any is. Its report only gives exit code 0 if every profile passed.
-- Each trial is counted in the tally of the profile that it drew and in no other, with the time that `trial` gives for its seed. The tallies' trials and overruns always add up to the histogram's. A tally's worst trial is its worst, with a tie going to the lower index.
+- A part passes exactly when every profile does, and fails exactly when any does. It holds for the least of the rows' times, or is unknown if any is.
+- Exit code 0 is only chosen if every profile passed. That the program then exits with the chosen code is only tested.
+- Each trial is counted for the profile that it drew and for no other, with the time that `trial` gives for its seed. The profiles' trials and overruns always add up to the histogram's. The trial that's named as a profile's worst is its worst, with a tie going to the lower index.
 - If a trial holds for T seconds, a rerun with just the holdover changed keeps the budget with T, unless T is 0. It overruns with T + 1, unless T is the study's own.
-- Counting as overruns just the trials that hold for less, a profile passes every holdover up to its time, and no longer one up to the study's own. Its time is unknown exactly when it wouldn't pass with no overruns.
+- A profile's time is the longest holdover that it passes, where a trial overruns any holdover that's longer than the trial's own time. It's unknown exactly when the profile wouldn't pass even with no overruns. That this search goes up to the study's holdover, and uses the `--target` that was given, is only tested.
 
 The compiler also checks that a trial can reach nothing but its study and its seed, and that its seed comes only from the sweep's seed and its index.
 
-The proofs stop at one worker, or one step on the shared tally, and trust Stet's threads and locks. They say nothing about whether a trial's time error is right. A count that overflowed would end the program at run time, and not wrap.
+Each proof covers one worker, or one change to the shared results, and trusts Stet's threads and locks. None says that a trial's time error is right, or that an error that's called too large really is. A count that overflowed would end the program at run time, and not wrap.
 
 Only tested:
 - That the steps add up to a whole sweep: the workers are only told to stop if the sweep is, and the results are those of running the trials in order, on any number of workers and after a stop. Simulations vary their order, and check the totals at every step.
 - That a trial keeps the budget in every holdover that's shorter than its time, and in none that's longer, and so that a profile passes when it's qualified again with its time, and not with a second more. Floating-point rounding can upset the first, if a peak is half a picosecond over the budget to some 15 digits. NOTES.md has an example.
 - That `qualify` reports the same trials as a sweep, on any number of workers and after a stop.
-- That those steps add up to a whole run with an overrun limit: workers that wait for a slow one always go on, and a report only has fewer overruns than the limit if the trials ran out or a signal came.
+- That the steps add up to a whole run with an overrun limit: workers that wait for a slow one always go on, and a report only has fewer overruns than the limit if the trials ran out or a signal came.
 - What a report's second line says about why the run ended.
-- That each snapshot for `--progress` has the results of the trials in it.
+- That the results behind each line of `--progress` are those of the trials that it counts.
 - That each worker has a thread of its own, and that by default there's one for each core. That script needs /proc.
 - That a batch has some thousands of steps, whatever the profiles are, so that workers seldom wait for each other. Nothing times the threads, and with a million buckets more of them don't help.
 - That each signal gets a whole report from the built program, and that Ctrl-C does even if the report is read late or the progress is never read.
 - The time errors themselves, against worked examples and a model that takes tiny steps, the distributions of the draws, and that the budget and the edges don't change a trial.
 - That the printed percentages agree with the printed percentiles.
-- Reading the study, the target and the rest of the command line, the printed reports, exit codes 4 and 5, and that a printed seed reruns its trial.
+- Reading the study, the target and the rest of the command line, the printed reports, the exit codes, and that a printed seed reruns its trial.
 
 Memory and speed were measured by hand.
