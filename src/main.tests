@@ -1,5 +1,5 @@
 // These tests run the real main on a simulated machine.
-import server/scenarios { CommandResult, run_command, start_command }
+import server/scenarios { CommandResult, HostProcess, run_command, start_command }
 import ./samples { ocxo_json }
 
 // Every part gains exactly 1,000 ps a second.
@@ -654,5 +654,46 @@ test "a limit that isn't a whole number of at least 1 is refused" with scenarios
     refused = run_command("{command} study.json --max-overruns {limit}")
     expect refused.exit_code == 2 and refused.stdout == ""
     expect refused.stderr.contains("--max-overruns")
+  })
+}
+
+// Returns the number that a line of progress, or the rest of a report's line, begins with.
+fn leading_count(text: Str) -> Int {
+  text.trim().cut(' ').0.replace(",", "").to_int() else panic("no count begins {text}")
+}
+
+// Starts a run that would never end by itself, and waits for this many lines of its progress.
+fn start_endless(command: Str, lines: Int) -> HostProcess {
+  process = start_command("{command} --trials 1000000000000 --progress 1ms")
+  while process.stderr().lines().size < lines { scenarios.wait(1ms) }
+  process
+}
+
+// Trials take no simulated time, so pausing the program stands in for ones that are slow to finish.
+fn hold_up(process: HostProcess, time: Duration) {
+  process.signal(:stop)
+  scenarios.wait(time)
+  process.signal(:cont)
+}
+
+// The report has every trial that its progress showed, and is that of a run of just its trials.
+fn expect_whole_report(process: HostProcess, command: Str) {
+  report = process.stdout()
+  expect report.contains(" of 1,000,000,000,000, stopped early\n")
+
+  completed = leading_count(report.lines()[1].trim_prefix("trials"))
+  for line in process.stderr().lines() { expect leading_count(line) <= completed }
+  expect report.replace(" of 1,000,000,000,000, stopped early", "")
+    == run_command("{command} --trials {completed}").stdout
+}
+
+test "one Ctrl-C gets the report, even if the trials in hand take over a minute" with scenarios {
+  command = each("sweep study.json", "qualify study.json --target 1%")
+  with_study(example(86_400), () => {
+    process = start_endless("{command} --workers 3", 3)
+    process.signal(:int)
+    hold_up(process, 2m)
+    expect process.wait_for_exit(1s) == 130
+    expect_whole_report(process, command)
   })
 }
