@@ -1,4 +1,5 @@
 // These tests run the real main on a simulated machine.
+import unix
 import server/scenarios { CommandResult, HostProcess, run_command, start_command }
 import ./samples { ocxo_json }
 
@@ -694,6 +695,38 @@ test "one Ctrl-C gets the report, even if the trials in hand take over a minute"
     process.signal(:int)
     hold_up(process, 2m)
     expect process.wait_for_exit(1s) == 130
+    expect_whole_report(process, command)
+  })
+}
+
+type Stop = int | term | hup
+
+table signal_of(stop: Stop) -> unix.SignalKind {
+  :int  => :int
+  :term => :term
+  :hup  => :hup
+}
+
+type Few = Int where 0 <= it <= 3
+type Minutes = Int where 0 <= it <= 10_000
+
+test "however long a run takes to stop, one signal gets its whole report" (
+  stop: Stop,
+  qualifies: Bool,
+  has_limit: Bool,
+  more_workers: Few,
+  more_lines: Few,
+  ms_before_delay: Few,
+  delay: Minutes,
+) with scenarios {
+  command = if qualifies { "qualify study.json --target 5%" } else { "sweep study.json" }
+  limit = if has_limit { " --max-overruns 1000000000" } else { "" }
+  with_study(example(86_400), () => {
+    process = start_endless("{command}{limit} --workers {1 + more_workers}", 1 + more_lines)
+    process.signal(signal_of(stop))
+    scenarios.wait(1ms * ms_before_delay)
+    hold_up(process, 1m * delay)
+    expect process.wait_for_exit(1s) == Int(signal_of(stop).exit_code())
     expect_whole_report(process, command)
   })
 }
