@@ -16,6 +16,8 @@
 10. No part passes unless every profile has passed.
 11. With `--max-overruns N`, no report or line of progress shows more than N overruns.
 12. A report only shows fewer than N if the trials ran out or a signal stopped the run.
+13. If I stop a run with one signal and its report can be written, I get the whole report, with at least as many trials as any line of progress showed, on any study and any number of workers.
+14. That report has the results of a run of just that many trials.
 
 ## Other rules that a user would notice
 - An error of exactly the budget isn't an overrun.
@@ -23,7 +25,7 @@
 - A trial draws its three terms independently, and keeps them for the whole holdover. There's no oscillator noise and no thermal lag.
 - A time error of 2^63 ps (106 days) or more fails the whole run, with no report, since it most likely means a wrong unit. A trial after the one that reaches the overrun limit is no part of the run, so it can't fail it.
 - If nobody reads what `--progress` prints, a run can't finish until someone does. A signal still gets its report, about 5 s later.
-- A stopped run ends a minute after the signal, even if that cuts short a report that's still unread.
+- A stopped run takes as long as it needs to finish its trials in hand. Its report then has a minute to be read, from when it's ready or from the signal, whichever is later. After that it's cut short, and the run ends within seconds.
 - A trial's worst error is rounded to the nearest picosecond before it's compared with the budget. So a peak of exactly 42.5 ps can come out as 43 ps in a holdover of 5 s, and as 42 ps in one of 6 s. The owner has settled that this rounding stays, though with a sigma of about 10^-16 of its mean it might upset rule 8.
 - Among trials with equal errors, the one with the lower index is listed first. Indexes start at 0.
 - The sweep's seed is 1 unless it's given, so running the same command again repeats its results.

@@ -13,8 +13,8 @@ import ./study { Study }
 import ./sweep
 import ./trial
 
-// How long a sweep has to finish its trials in hand and report, before a signal ends it outright.
-const time_to_stop = 1m
+// How long a stopped run's report may wait for its reader.
+const time_to_read = 1m
 
 // Finds the odds that an oscillator overruns its time budget during holdover.
 type Command =
@@ -48,6 +48,31 @@ fn print(text: Str) -> u8 {
   0
 }
 
+// It waits for its reader until `stop` is woken, and then for `time_to_read` more.
+fn print_unless_unread(text: Str, stop: tasks.Watch) -> u8 {
+  tasks.cancel_when(
+    () => print(text),
+    () => {
+      if stop.wait() is :woke { _ = tasks.sleep(time_to_read) }
+    },
+  )
+}
+
+// Prints a run's report, even if the run is stopped before this or during it.
+fn print_despite_stop(text: Str) -> u8 {
+  stopped = tasks.Notify.new()
+  stopped.watch(stop => {
+    tasks.cancel_when(
+      () => tasks.uncanceled(forever, () => print_unless_unread(text, stop)),
+      () => {
+        // A stop can't reach into `uncanceled`. It ends this sleep, and is passed on.
+        _ = tasks.sleep(forever)
+        stopped.wake_all()
+      },
+    )
+  })
+}
+
 table exit_code_of(verdict: Verdict) -> u8 {
   :pass      => 0
   :fail      => 4
@@ -68,7 +93,8 @@ fn print_qualification(
   }
 
   part = Qualification(results.tallies, target, described.holdover_seconds)
-  exit_code = print(report.of_qualification(described, plan, results.overall.histogram, part))
+  text = report.of_qualification(described, plan, results.overall.histogram, part)
+  exit_code = print_despite_stop(text)
   if exit_code != 0 { exit_code } else { exit_code_of(part.verdict()) }
 }
 
@@ -91,17 +117,18 @@ fn run_sweep(path: Path, options: SweepOptions, target: Target?) -> u8 {
     max_overruns: options.max_overruns,
   }
 
-  (exit_code, received) = sockets.until_signal([:int, :term, :hup], time_to_stop, () => {
+  // The trials in hand may take any time to finish, and there's no report until they have.
+  (exit_code, received) = sockets.until_signal([:int, :term, :hup], forever, () => {
     results = sweep.run(described, plan, options.progress else forever, snapshot => {
       // Unlike a print, this gives up soon after a signal if nobody is reading, so the report isn't
       // lost behind it.
       Log.line(system.unquoted_line(report.of_progress(plan, snapshot.histogram)))
     })
 
-    tasks.uncanceled(forever, () => match target {
+    match target {
       some(allowed) => print_qualification(described, plan, results, allowed)
-      none => print(report.of_sweep(plan, results.overall))
-    })
+      none => print_despite_stop(report.of_sweep(plan, results.overall))
+    }
   })
 
   // Ending by the signal tells a shell or a script that the sweep was cut short.
