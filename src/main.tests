@@ -765,3 +765,200 @@ test "a report waits a minute for its reader after a stop, and without one for a
 
   expect Log.lines.any(line => line.contains("the report is incomplete")) == (exit_code == 3)
 }
+
+// One of its profiles has a reading for every second.
+fn logged_study() -> Text {
+  readings = List.filled_by(901, second => "[{second}, {20 + second / 15 % 30}]")
+  """
+    \{
+      "budget_ps": 12000,
+      "holdover_seconds": 900,
+      "frequency_error_ppb": \{ "mean": 0, "sigma": 0.005 },
+      "aging_ppb_per_day": \{ "mean": 0.008, "sigma": 0.006 },
+      "temperature_ppb_per_c": \{ "mean": 0.0002, "sigma": 0.0005 },
+      "profiles": [
+        \{ "name": "logged", "readings": [{readings.join(", ")}] },
+        \{ "name": "steady", "readings": [[0, 20], [900, 20]] }
+      ],
+      "bucket_edges_ps": [2000, 4000, 8000, 16000, 24000]
+    }
+    """
+}
+
+test "256 workers sweep a study with a reading for every second" with scenarios {
+  expected = """
+    sweep seed  3
+    trials      3,000
+    budget      12,000 ps
+    overruns    220 (7.34%)
+    p50         below 8,000 ps
+    p99         below 24,000 ps
+    p99.9       at least 24,000 ps
+
+    from (ps)  below (ps)  trials  cumulative  # held, ! overrun
+            0       2,000     808      26.93%  ####################################
+        2,000       4,000     686      49.80%  ###############################
+        4,000       8,000     914      80.26%  ########################################
+        8,000      12,001     372      92.66%  #################
+       12,001      16,000     149      97.63%  !!!!!!!
+       16,000      24,000      64      99.76%  !!!
+       24,000           -       7     100.00%  !
+
+    worst error (ps)  trial index            trial seed
+              30,619          996   1999570415282166448
+              27,912        2,927  16936915399870016267
+              27,033        2,508  10261550394184973018
+              26,100        2,262   8469218939621821729
+              24,771          764   6570048155001090742
+              24,472        2,196   8141059091523492480
+              24,081        2,011   7964062761767108666
+              23,525        1,356  12057866155164486347
+              23,457        2,329    619236384711096108
+              22,511        2,317   5293197857988453442
+
+    """
+  with_study(logged_study(), () => {
+    expect run_command("sweep study.json --trials 3000 --seed 3 --workers 256")
+      == CommandResult { stdout: expected }
+  })
+}
+
+test "256 workers qualify that study" with scenarios {
+  expected = """
+    sweep seed  3
+    trials      3,000
+    budget      12,000 ps
+    overruns    220 (7.34%)
+    target      5.0000%
+    holds for   707 s
+    verdict     fail
+
+    profile  trials  overruns       low      high  holds for  verdict     worst trial seed
+    logged    1,469       208  11.6482%  17.1068%      707 s  fail     1999570415282166448
+    steady    1,531        12   0.3384%   1.8044%      900 s  pass     3728050394650548917
+
+    """
+  with_study(logged_study(), () => {
+    expect run_command("qualify study.json --target 5% --trials 3000 --seed 3 --workers 256")
+      == CommandResult { exit_code: 4, stdout: expected }
+  })
+}
+
+test "256 workers stop at the overrun limit of that study" with scenarios {
+  expected = """
+    sweep seed  3
+    trials      575 of 500,000, stopped at the overrun limit
+    budget      12,000 ps
+    overruns    40 (7.0%)
+    p50         below 8,000 ps
+    p99         below 24,000 ps
+    p99.9       below 24,000 ps
+
+    from (ps)  below (ps)  trials  cumulative  # held, ! overrun
+            0       2,000     154       26.7%  #################################
+        2,000       4,000     124       48.3%  ###########################
+        4,000       8,000     187       80.8%  ########################################
+        8,000      12,001      70       93.0%  ###############
+       12,001      16,000      27       97.7%  !!!!!!
+       16,000      24,000      13      100.0%  !!!
+       24,000           -       0      100.0%
+
+    worst error (ps)  trial index            trial seed
+              20,828          101  17866083151871679547
+              19,855          209  11514771663505684775
+              19,328          342   1135652051997559799
+              18,672          227   2101082522919579428
+              17,878          124  13996637051530078479
+              17,352          544   5055272452234670497
+              17,203          468  10902351428698776302
+              17,099          221   5814435153987082089
+              17,042           60  14717699823536749694
+              16,942          570   7579825145869141503
+
+    """
+  with_study(logged_study(), () => {
+    expect run_command("sweep study.json --max-overruns 40 --seed 3 --workers 256")
+      == CommandResult { stdout: expected }
+  })
+}
+
+test "256 workers with one trial between them print no progress" with scenarios {
+  expected = """
+    sweep seed  3
+    trials      1
+    budget      12,000 ps
+    overruns    0 (0%)
+    p50         below 8,000 ps
+    p99         below 8,000 ps
+    p99.9       below 8,000 ps
+
+    from (ps)  below (ps)  trials  cumulative  # held, ! overrun
+            0       2,000       0          0%
+        2,000       4,000       0          0%
+        4,000       8,000       1        100%  ########################################
+        8,000      12,001       0        100%
+       12,001      16,000       0        100%
+       16,000      24,000       0        100%
+       24,000           -       0        100%
+
+    worst error (ps)  trial index            trial seed
+               4,642            0  12740027877540924608
+
+    """
+  with_study(logged_study(), () => {
+    expect run_command("sweep study.json --trials 1 --seed 3 --workers 256 --progress 1s")
+      == CommandResult { stdout: expected }
+  })
+}
+
+// Its true odds of an overrun are 0.097%.
+const good_part = """
+  \{
+    "budget_ps": 3300000,
+    "holdover_seconds": 1000,
+    "frequency_error_ppb": \{ "sigma": 1 },
+    "aging_ppb_per_day": \{},
+    "temperature_ppb_per_c": \{},
+    "profiles": [\{ "name": "flat", "readings": [[0, 20], [1000, 20]] }]
+  }
+  """
+
+test "a good part can fail on a single overrun" with scenarios {
+  expected = """
+    sweep seed  4
+    trials      45 of 500,000, stopped at the overrun limit
+    budget      3,300,000 ps
+    overruns    1 (3%)
+    target      0.1000%
+    holds for   unknown
+    verdict     fail
+
+    profile  trials  overruns      low      high  holds for  verdict      worst trial seed
+    flat         45         1  0.2040%  20.1664%    unknown  fail     13652284114088553891
+
+    """
+  with_study(good_part, () => {
+    expect run_command("qualify study.json --target 0.1% --seed 4 --max-overruns 1")
+      == CommandResult { exit_code: 4, stdout: expected }
+  })
+}
+
+test "that part is undecided at ten overruns" with scenarios {
+  expected = """
+    sweep seed  4
+    trials      9,880 of 500,000, stopped at the overrun limit
+    budget      3,300,000 ps
+    overruns    10 (0.11%)
+    target      0.1000%
+    holds for   854 s
+    verdict     undecided
+
+    profile  trials  overruns      low     high  holds for  verdict        worst trial seed
+    flat      9,880        10  0.0404%  0.2528%      854 s  undecided  13652284114088553891
+
+    """
+  with_study(good_part, () => {
+    expect run_command("qualify study.json --target 0.1% --seed 4 --max-overruns 10")
+      == CommandResult { exit_code: 5, stdout: expected }
+  })
+}
