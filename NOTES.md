@@ -1,7 +1,7 @@
 # Notes
 
 ## Open questions about the spec
-- **How does a run exit if a signal arrives, but it still reaches the overrun limit?** Taken as by the signal, as it does when the last trials complete after one. The report says `stopped at the overrun limit`, since it has all N overruns.
+- **Should a stopped run report if one of its trials in hand has a time error that's too large to record?** Taken as no: it fails as any run does, and so has no report to write under rule 13. Progress may have counted later trials, and no run of that many has results for rule 14.
 
 ## Rules that must always hold
 1. The same seed gives me the same results, however many workers ran the trials and in whatever order.
@@ -25,6 +25,8 @@
 - A trial draws its three terms independently, and keeps them for the whole holdover. There's no oscillator noise and no thermal lag.
 - A time error of 2^63 ps (106 days) or more fails the whole run, with no report, since it most likely means a wrong unit. A trial after the one that reaches the overrun limit is no part of the run, so it can't fail it.
 - If nobody reads what `--progress` prints, a run can't finish until someone does. A signal still gets its report, about 5 s later.
+- A run begins once its study has been read. A signal before that ends the program with no report.
+- A run that gets a signal and still reaches the overrun limit ends by the signal, and says `stopped at the overrun limit`.
 - A stopped run takes as long as it needs to finish its trials in hand. Its report then has a minute to be read, from when it's ready or from the signal, whichever is later. After that it's cut short, and the run ends within seconds.
 - A trial's worst error is rounded to the nearest picosecond before it's compared with the budget. So a peak of exactly 42.5 ps can come out as 43 ps in a holdover of 5 s, and as 42 ps in one of 6 s. The owner has settled that this rounding stays, though with a sigma of about 10^-16 of its mean it might upset rule 8.
 - Among trials with equal errors, the one with the lower index is listed first. Indexes start at 0.

@@ -21,11 +21,18 @@ The first sweep's report begins:
 
 `trial` prints what one trial drew and its worst error. Its last line, `holds for`, is the longest holdover that the trial wouldn't overrun, in whole seconds and up to the study's own.
 
-Press Ctrl-C to stop a sweep partway. You get the report for the trials that completed, which has the same results as a sweep of just that many. `--progress` prints the results so far to standard error.
+`--progress` prints the results so far to standard error.
 
 A sweep exits with 0 after a report, whatever the odds, or by the signal that stopped the sweep. 1 means that a time error was too large to record, 2 a bad option or study, and 3 that the report couldn't be written. A stopped sweep ends by its signal even then, and says on standard error that the report is incomplete.
 
 A saved seed may rerun slightly differently after an upgrade. The last digits of a random draw can change between releases of Stet, which could move a time error by a picosecond.
+
+## Stopping partway
+Press Ctrl-C to stop a sweep partway. You get the report for the trials that completed, which has the same results as a sweep of just that many, and at least as many trials as any line of progress showed. A run begins once its study has been read, so a signal before then gives no report.
+
+The workers first finish the trials that they have in hand, however long that takes. So with long trials, far more workers than cores are slow to stop. With a reading for every second of a year, 256 workers on one core take about four minutes, where the default workers take about a second. A second Ctrl-C ends the run outright, and loses the report. A stopped run's report is only cut short if it has waited a minute for its reader.
+
+Ctrl-C on `sweep … | tee log` ends `tee` too, and leaves the log empty. To keep the report, use `| tee -i log` or `> log`.
 
 ## Ending at enough overruns
 A hundred overruns give the odds to about a tenth of their size. With `--max-overruns N`, where N is at least 1, a `sweep` or a `qualify` ends with the trial that brings its overruns to N, counting all profiles together. The report is that of a run of just those trials, on any number of workers, apart from its second line:
@@ -61,6 +68,8 @@ A shorter holdover takes more trials to reach the limit. So to check a `holds fo
 | `worst trial seed` | That of the profile's worst trial, with a tie going to the lower index, or `-` with no trials |
 
 The part fails if any profile fails, passes if all pass, and is else undecided. It holds for the least of the rows' times, or `unknown` if any is. The exit code is 0 for pass, 4 for fail and 5 for undecided. Codes 1 to 3 and ending by a signal take precedence, and mean what they do for a sweep. Stopping and `--progress` work as they do there.
+
+**A `fail` on a few overruns is less sure than "three-sigma" sounds, so get about a hundred overruns before you reject a part.** Take one whose true odds are 0.097%, which meets `--target 0.1%`. Of seeds 1 to 2,000, it fails with 162 at `--max-overruns 1`, with 18 at 10, and with one at 100. A short run with no limit is no better: with `--trials 91`, it fails with 162 too.
 
 It keeps a count for each second in which a trial of each profile first overran. So a billion trials of the example take 13 MB and about a minute on four cores, but a long holdover can take much more: 1.4 GB for a year with 80 million overruns.
 
@@ -127,6 +136,7 @@ Only tested:
 - That each worker has a thread of its own, and that by default there's one for each core. That script needs /proc.
 - That a batch has some thousands of steps, whatever the profiles are, so that workers seldom wait for each other. Nothing times the threads, and with a million buckets more of them don't help.
 - That each signal gets a whole report from the built program, and that Ctrl-C does even if the report is read late or the progress is never read.
+- That a stopped run gives its whole report however long it takes to stop, with every trial that its progress showed, and that the report then waits a minute for its reader. The tests simulate the delay. The scripts in slow/ take the real time, and are run by hand, in an empty folder with the built program's path in `PROGRAM`.
 - The time errors themselves, against worked examples and a model that takes tiny steps, the distributions of the draws, and that the budget and the edges don't change a trial.
 - That the printed percentages agree with the printed percentiles.
 - Reading the study, the target and the rest of the command line, the printed reports, the exit codes, and that a printed seed reruns its trial.
