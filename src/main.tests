@@ -723,7 +723,7 @@ test "however long a run takes to stop, one signal gets its whole report" (
 ) with scenarios {
   command = if qualifies { "qualify study.json --target 5%" } else { "sweep study.json" }
   limit = if has_limit { " --max-overruns 1000000000" } else { "" }
-  with_study(example(86_400), () => {
+  with_study(logged_study(), () => {
     process = start_endless("{command}{limit} --workers {1 + more_workers}", 1 + more_lines)
     process.signal(signal_of(stop))
     scenarios.wait(1ms * ms_before_delay)
