@@ -1,8 +1,5 @@
 # Notes
 
-## Open questions about the spec
-- **Should a stopped run report if one of its trials in hand has a time error that's too large to record?** Taken as no: it fails as any run does, and so has no report to write under rule 13. Progress may have counted later trials, and no run of that many has results for rule 14.
-
 ## Rules that must always hold
 1. The same seed gives me the same results, however many workers ran the trials and in whatever order.
 2. Whenever I look, the buckets add up to the completed trials, and the overruns are the total of the buckets above the budget.
@@ -10,14 +7,11 @@
 4. A percentile is the lowest edge that covers at least that fraction of the trials, so it never makes a part look better than it was.
 5. No trial that broke the budget is passed, even if it broke it only for a moment, and none that kept it is failed.
 6. The trials that are listed as the worst are the worst, and a listed seed reruns that very trial.
-7. If I stop a sweep partway, I get the results of the trials that completed, with none lost or counted twice.
+7. If I stop a run with one signal and its report can be written, I get the whole report, on any study and any number of workers. It has the results of a run of just the trials that completed, with none lost or counted twice, and at least as many trials as any line of progress showed. But a stopped run still fails, with no report, if one of its trials has a time error that's too large to record.
 8. If a profile is said to hold for T seconds, with T above 0, it passes when I qualify the same trials with just the holdover changed to T. If T is short of the study's holdover, it doesn't pass with T + 1.
 9. The rows' trials and overruns add up to those of a sweep with the same seed and trials, on any number of workers and after a stop.
 10. No part passes unless every profile has passed.
-11. With `--max-overruns N`, no report or line of progress shows more than N overruns.
-12. A report only shows fewer than N if the trials ran out or a signal stopped the run.
-13. If I stop a run with one signal and its report can be written, I get the whole report, with at least as many trials as any line of progress showed, on any study and any number of workers.
-14. That report has the results of a run of just that many trials.
+11. With `--max-overruns N`, no report or line of progress shows more than N overruns. A report only shows fewer if the trials ran out or a signal stopped the run.
 
 ## Other rules that a user would notice
 - An error of exactly the budget isn't an overrun.
