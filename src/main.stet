@@ -7,6 +7,7 @@ import sockets
 import system
 import tasks
 import ./odds { Target, Verdict }
+import ./plan { Plan, Positive, Workers }
 import ./qualification { Qualification }
 import ./report
 import ./study { Study }
@@ -23,11 +24,11 @@ type Command =
   | trial(study: cli.File, seed: u64)                       // rerun one trial alone, by its seed
 
 data SweepOptions {
-  trials: sweep.Positive = 500_000,  // how many trials to run
-  max_overruns: sweep.Positive?,  // end with the trial that brings the overruns to this many
-  seed: u64 = 1,  // the same seed gives the same results
-  workers: sweep.Workers?,  // how many threads to use, if not one for each core
-  progress: Interval?,  // print the results so far to standard error this often, as in 5s
+  trials: Positive = 500_000,  // how many trials to run
+  max_overruns: Positive?,     // end with the trial that brings the overruns to this many
+  seed: u64 = 1,               // the same seed gives the same results
+  workers: Workers?,           // how many threads to use, if not one for each core
+  progress: Interval?,         // print the results so far to standard error this often, as in 5s
 }
 
 data QualifyOptions {
@@ -79,12 +80,7 @@ table exit_code_of(verdict: Verdict) -> u8 {
   :undecided => 5
 }
 
-fn print_qualification(
-  described: Study,
-  plan: sweep.Plan,
-  results: sweep.Results,
-  target: Target,
-) -> u8 {
+fn print_qualification(described: Study, plan: Plan, results: sweep.Results, target: Target) -> u8 {
   // It only exits with 0 if every profile's whole range is at or below the target.
   claim if result == 0 {
     every tally in results.tallies {
@@ -109,7 +105,7 @@ fn run_sweep(path: Path, options: SweepOptions, target: Target?) -> u8 {
   }
 
   described = study.parse(io.read(path))
-  plan = sweep.Plan {
+  plan = Plan {
     seed: options.seed,
     trials: options.trials,
     workers: options.workers else cores.count(),

@@ -1,7 +1,8 @@
+import ./plan { Plan }
 import ./profile { Profile }
 import ./samples { ocxo }
 import ./study { Study }
-import ./sweep { Plan }
+import ./sweep
 
 fn part_with(results: [(Verdict, Int?)]) -> Qualification {
   rows = results.map(((verdict, holds_for)) => {

@@ -2,9 +2,10 @@
 import unicode
 import ./histogram { Histogram, Permille }
 import ./odds
+import ./plan { Plan }
 import ./qualification { Qualification }
 import ./study { Study }
-import ./sweep { Plan, Snapshot }
+import ./sweep { Snapshot }
 import ./trial { Trial }
 import ./worst { Outcome }
 

@@ -9,7 +9,7 @@ fn histogram_of(errors: [Int]) -> Histogram {
   histogram
 }
 
-const plan = Plan { seed: 9, trials: 1000, workers: 1 }
+const thousand_trials = Plan { seed: 9, trials: 1000, workers: 1 }
 
 test "a trial's report names its own profile, and the time of its peak" {
   oscillator = Oscillator {
@@ -35,7 +35,7 @@ test "a trial's report names its own profile, and the time of its peak" {
 test "a sweep's report has the odds, the percentiles, the buckets and the worst trials" {
   errors = List.filled(600, 999) + List.filled(389, 1500) + List.filled(9, 1501) + [3000, 4000]
   worst = [Outcome { index: 999, seed: 12_345, error: 4000 }]
-  expect of_sweep(plan, Snapshot { histogram: histogram_of(errors), worst }) == """
+  expect of_sweep(thousand_trials, Snapshot { histogram: histogram_of(errors), worst }) == """
     sweep seed  9
     trials      1,000
     budget      1,500 ps
@@ -61,7 +61,7 @@ test "a sweep's report has the odds, the percentiles, the buckets and the worst 
 test "each percentile is the one that its label names" {
   var histogram = Histogram.new(5000, List.filled_by(10_001, edge => edge))
   for error in 0..10_000 { histogram.add(error) }
-  whole = Plan { ..plan, trials: 10_000 }
+  whole = Plan { ..thousand_trials, trials: 10_000 }
   expect of_sweep(whole, Snapshot { histogram, worst: [] }).lines()[4..8] == [
     "p50         below 5,000 ps",
     "p99         below 9,900 ps",
@@ -73,7 +73,7 @@ test "each percentile is the one that its label names" {
 }
 
 test "a sweep that's stopped before its first trial gives no odds" {
-  expect of_sweep(plan, Snapshot { histogram: histogram_of([]), worst: [] }) == """
+  expect of_sweep(thousand_trials, Snapshot { histogram: histogram_of([]), worst: [] }) == """
     sweep seed  9
     trials      0 of 1,000, stopped early
     budget      1,500 ps
@@ -87,7 +87,7 @@ test "a sweep that's stopped before its first trial gives no odds" {
 
 test "a qualification that's stopped before its first trial still has every row" {
   part = Qualification(List.filled(2, Tally.new(1500)), Target { share: 1000 }, 86_400)
-  expect of_qualification(ocxo(), plan, histogram_of([]), part) == """
+  expect of_qualification(ocxo(), thousand_trials, histogram_of([]), part) == """
     sweep seed  9
     trials      0 of 1,000, stopped early
     budget      1,500 ps
@@ -104,7 +104,8 @@ test "a qualification that's stopped before its first trial still has every row"
 }
 
 test "a sweep that's a single trial short says that it was stopped" {
-  report = of_sweep(plan, Snapshot { histogram: histogram_of(List.filled(999, 5)), worst: [] })
+  report =
+    of_sweep(thousand_trials, Snapshot { histogram: histogram_of(List.filled(999, 5)), worst: [] })
   expect report.lines()[1] == "trials      999 of 1,000, stopped early"
 }
 
@@ -116,7 +117,7 @@ test "a sweep is only said to have stopped at its limit if it reached it with tr
     (3, 2, "trials      3"),
     (3, 3, "trials      3"),
   )
-  expect of_sweep(Plan { ..plan, trials, max_overruns }, snapshot).lines()[1] == expected
+  expect of_sweep(Plan { ..thousand_trials, trials, max_overruns }, snapshot).lines()[1] == expected
 }
 
 test "a listed trial's error, index and seed are printed in full" (outcome: Outcome) {
@@ -125,7 +126,7 @@ test "a listed trial's error, index and seed are printed in full" (outcome: Outc
 }
 
 test "progress fits on one line" {
-  expect of_progress(plan, histogram_of([5, 5, 5, 1600]))
+  expect of_progress(thousand_trials, histogram_of([5, 5, 5, 1600]))
     == "4 of 1,000 trials; overruns 1 (25%); p50 below 1,000 ps; p99 below 2,000 ps; p99.9 below 2,000 ps"
 }
 
@@ -146,7 +147,8 @@ test "a single trial shows, however long the sweep is" {
 
 test "98 trials of 99 aren't shown as the 99% that p99 needs" {
   histogram = histogram_of(List.filled(98, 5) + [1600])
-  lines = of_sweep(Plan { ..plan, trials: 99 }, Snapshot { histogram, worst: [] }).lines()
+  lines =
+    of_sweep(Plan { ..thousand_trials, trials: 99 }, Snapshot { histogram, worst: [] }).lines()
   expect lines[5] == "p99         below 2,000 ps"
   expect lines[9].words().first_where(word => word.ends_with("%")) == "98%"
 }
@@ -166,7 +168,8 @@ test "the printed shares agree with the percentiles, and never flatter the part"
 ) {
   var histogram = Histogram.new(budget, List.filled_by(trials + 1, edge => edge))
   for error in 0..trials { histogram.add(error) }
-  report = of_sweep(Plan { ..plan, trials }, Snapshot { histogram, worst: [] }).replace(",", "")
+  report =
+    of_sweep(Plan { ..thousand_trials, trials }, Snapshot { histogram, worst: [] }).replace(",", "")
   rows = report.lines().map(line => line.words().list())
   shares = rows[9..9 + trials].map(row => printed_share(row[3]))
 

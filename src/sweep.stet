@@ -1,7 +1,11 @@
 // Runs a study's trials on several cores, and tallies them on one shared scoreboard.
 import cores
 import tasks
+import ./batch {
+  Batch, Entry, Pending, are_genuine, has_own_holding, is_genuine, run_batch, try_batch,
+}
 import ./histogram { Histogram }
+import ./plan { Plan, Positive }
 import ./study { Study }
 import ./tally { Tally, Timed }
 import ./trial
@@ -14,34 +18,11 @@ const steps_per_batch = 4096
 const max_lead = 100_000
 const backlog_has_room = tasks.Notify.new()
 
-pub type Positive = Int where it >= 1
-pub type Workers = Int where 1 <= it <= 256  // The runtime can't start more.
-
-pub data Plan {
-  seed: u64,
-  trials: Positive,
-  workers: Workers,
-  by_profile: Bool = false,        // Also tally each profile by itself, which takes longer.
-  max_overruns: Positive? = none,  // End with the trial that brings the overruns to this many.
-}
-
 // The results at one instant.
 pub data Snapshot { histogram: Histogram, worst: List<Outcome> }
 
 // The results at the end. If the plan is by profile, there's a tally for each of the study's.
 pub data Results { overall: Snapshot, tallies: List<Tally> }
-
-// A trial's profile, and how long it held for.
-data Holding { profile_index: Size, seconds: Int }
-
-// What's recorded of a trial. It only has a holding if the plan is by profile.
-data Entry { outcome: Outcome, holding: Holding? }
-
-// The trials whose indexes are in `start..end`.
-data Batch { start: Int, end: Int } where 0 <= start < end
-
-// A trial that hasn't been recorded yet. One that failed may still turn out to lie after the limit.
-type Pending = running | ran(Entry) | failed
 
 type Scoreboard {
   histogram: Histogram,
@@ -259,69 +240,6 @@ fn Scoreboard.results(self) -> Results {
   claim identical(result.overall, @snapshot()) and identical(result.tallies, @tallies)
 
   Results { overall: @snapshot(), tallies: @tallies }
-}
-
-// True if the outcome has the seed of its index, and the error that a rerun of that seed gives.
-spec fn is_genuine(outcome: Outcome, study: Study, sweep_seed: u64) -> Bool {
-  outcome.seed == trial.seed_of(sweep_seed, outcome.index)
-    and trial.run(study, outcome.seed) returns rerun
-    and outcome.error == rerun.error
-}
-
-// True if the entry has the profile and the time that a rerun of its seed gives, where it needs
-// them.
-spec fn has_own_holding(entry: Entry, study: Study, plan: Plan) -> Bool {
-  holding = entry.holding else return not plan.by_profile
-  plan.by_profile
-    and trial.run(study, entry.outcome.seed) returns rerun
-    and holding.profile_index == rerun.profile_index
-    and holding.seconds == rerun.holds_for(study)
-}
-
-fn run_one(study: Study, plan: Plan, index: Int) -> Entry uses nothing {
-  seed = trial.seed_of(plan.seed, index)
-  ran = trial.run(study, seed)
-  Entry {
-    outcome: Outcome { index, seed, error: ran.error },
-    holding: if plan.by_profile {
-      Holding { profile_index: ran.profile_index, seconds: ran.holds_for(study) }
-    } else {
-      none
-    },
-  }
-}
-
-fn run_batch(study: Study, plan: Plan, batch: Batch) -> List<Entry> uses nothing {
-  claim if succeeds {
-    result.map(entry => entry.outcome.index) == range_list(batch.start, batch.end)
-      and every entry in result {
-        is_genuine(entry.outcome, study, plan.seed) and has_own_holding(entry, study, plan)
-      }
-  }
-
-  List.filled_by(batch.end - batch.start, offset => run_one(study, plan, batch.start + offset))
-}
-
-// True if these are what the trials from `start` on come to when they're rerun.
-spec fn are_genuine(start: Int, ended: [Pending], study: Study, plan: Plan) -> Bool {
-  every offset, each in ended {
-    match each {
-      :ran(entry) => entry.outcome.index == start + offset
-        and is_genuine(entry.outcome, study, plan.seed)
-        and has_own_holding(entry, study, plan)
-      :failed =>
-        trial.run(study, trial.seed_of(plan.seed, start + offset)) fails trial.ErrorTooLarge
-      :running => false
-    }
-  }
-}
-
-fn try_batch(study: Study, plan: Plan, batch: Batch) -> List<Pending> uses nothing {
-  claim result.size == batch.end - batch.start and are_genuine(batch.start, result, study, plan)
-
-  List.filled_by(batch.end - batch.start, offset => {
-    :ran(run_one(study, plan, batch.start + offset) catch trial.ErrorTooLarge(_) { return :failed })
-  })
 }
 
 // The block takes the lock once for the whole batch, so no snapshot finds a part of one.
