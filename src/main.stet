@@ -10,6 +10,7 @@ import ./odds { Target, Verdict }
 import ./plan { Plan, Positive, Workers }
 import ./qualification { Qualification }
 import ./report
+import ./scoreboard { Results }
 import ./study { Study }
 import ./sweep
 import ./trial
@@ -80,7 +81,7 @@ table exit_code_of(verdict: Verdict) -> u8 {
   :undecided => 5
 }
 
-fn print_qualification(described: Study, plan: Plan, results: sweep.Results, target: Target) -> u8 {
+fn print_qualification(described: Study, plan: Plan, results: Results, target: Target) -> u8 {
   // It only exits with 0 if every profile's whole range is at or below the target.
   claim if result == 0 {
     every tally in results.tallies {

@@ -4,8 +4,8 @@ import ./histogram { Histogram, Permille }
 import ./odds
 import ./plan { Plan }
 import ./qualification { Qualification }
+import ./scoreboard { Snapshot }
 import ./study { Study }
-import ./sweep { Snapshot }
 import ./trial { Trial }
 import ./worst { Outcome }
 

@@ -1,33 +1,11 @@
-import random
 import sim
-import ./odds { Odds, Target }
-import ./profile { Profile }
 import ./samples { ocxo }
+import ./scoreboard { board_with_batches_of, profile_of }
 import ./study { Spread }
-
-fn outcomes_of(study: Study, sweep_seed: u64, trials: Size) -> List<Outcome> {
-  List.filled_by(trials, index => {
-    seed = trial.seed_of(sweep_seed, index)
-    Outcome { index, seed, error: trial.run(study, seed).error }
-  })
+import ./sweep_model {
+  expect_profiles_of, expect_results_of, expect_tally_of, outcomes_of, trials_to_limit,
 }
-
-// The plain model: runs the trials one after another, and counts and sorts them afterward.
-fn expect_results_of(snapshot: Snapshot, study: Study, sweep_seed: u64, trials: Size) {
-  expect_tally_of(snapshot, study, outcomes_of(study, sweep_seed, trials))
-}
-
-fn expect_tally_of(snapshot: Snapshot, study: Study, outcomes: [Outcome]) {
-  expect snapshot.worst == outcomes.sorted_by(outcome => -outcome.error).first_items(10)
-  expect snapshot.histogram.budget == study.budget_ps
-  expect snapshot.histogram.edges == study.empty_histogram().edges
-  expect snapshot.histogram.trials == outcomes.size
-  expect snapshot.histogram.overruns == outcomes.count(outcome => outcome.error > study.budget_ps)
-  for bucket, low in snapshot.histogram.edges {
-    high = snapshot.histogram.edges.get(bucket + 1) else Int.max_value()
-    expect snapshot.histogram.counts[bucket] == outcomes.count(each => low <= each.error < high)
-  }
-}
+import ./trial
 
 fn run_unwatched(study: Study, plan: Plan) -> Snapshot {
   run(study, plan, forever, _ => {}).overall
@@ -47,9 +25,7 @@ fn totals_agree() -> Bool {
 }
 
 // Tiny batches give the workers many chances to overtake each other, and to wait.
-fn contended_board(plan: Plan) -> Scoreboard {
-  Scoreboard { ..Scoreboard.new(ocxo(), plan), batch_size: 2, max_lead: 8 }
-}
+fn contended_board(plan: Plan) -> Scoreboard { board_with_batches_of(2, ocxo(), plan, lead: 8) }
 
 test "the results are those of running the trials in order, for any number of workers" {
   // A batch of the sample is 2,731 trials.
@@ -101,29 +77,6 @@ test "a sweep that's stopped has the results of a shorter one" {
 
     // Every trial that was handed out has been recorded.
     expect Board.next_batch()?.start == stopped.histogram.trials
-  }
-}
-
-// The plain model: picks each profile's trials out of those of a sweep that's run in order.
-fn expect_profiles_of(results: Results, study: Study, sweep_seed: u64, trials: Size) {
-  expect_results_of(results.overall, study, sweep_seed, trials)
-  expect results.tallies.size == study.profiles.size
-  outcomes = outcomes_of(study, sweep_seed, trials)
-  for profile_index, tally in results.tallies {
-    own = outcomes.filter(outcome => trial.run(study, outcome.seed).profile_index == profile_index)
-    overruns = own.count(outcome => outcome.error > study.budget_ps)
-    expect tally.odds == Odds { trials: own.size, overruns }
-    expect tally.worst == own.min_by(outcome => (-outcome.error, outcome.index))
-
-    var in_order = Tally.new(study.budget_ps)
-    for outcome in own {
-      in_order.add(outcome, trial.run(study, outcome.seed).holds_for(study))
-    }
-
-    for share in [20_000, 100_000, 600_000] {
-      expect tally.holds_for(Target { share }, study.holdover_seconds)
-        == in_order.holds_for(Target { share }, study.holdover_seconds)
-    }
   }
 }
 
@@ -191,12 +144,6 @@ test "with one worker, each snapshot has the results of a shorter sweep"
   }
 }
 
-// Its name is the number of steps that it takes in a day. `later` readings are from then on.
-fn profile_of(steps: Size, later: Size) -> Profile {
-  times = List.filled_by(steps, n => n) + List.filled_by(later, n => 86_400 + n)
-  Profile { name: "{steps}", readings: times.map(time => (time, F64(20 + time % 2))) }
-}
-
 // Its batches have two trials, since its three profiles take 2,048 steps on average.
 fn study_with_tiny_batches() -> Study {
   Study { ..ocxo(), profiles: ocxo().profiles + [profile_of(6141, 1)] }
@@ -247,48 +194,6 @@ test "a trial that can't be recorded fails the sweep" {
   }) fails trial.ErrorTooLarge {}
 }
 
-test "readings after the holdover don't shrink a batch" {
-  year = List.filled_by(8761, hour => (hour * 3600, F64(20 + hour % 5)))
-  plan = Plan { seed: 7, trials: 500_000, workers: 4 }
-  logged = Study { ..ocxo(), profiles: [Profile { name: "log", readings: year }] }
-  trimmed = Study { ..ocxo(), profiles: [Profile { name: "log", readings: year[..25] }] }
-  expect Scoreboard.new(logged, plan).batch_size == Scoreboard.new(trimmed, plan).batch_size
-}
-
-type Readings = Int where 1 <= it <= 1000
-
-// Too little work in a batch leaves the workers waiting for the lock, and too much delays a stop.
-test "whatever the profiles are, a batch takes some thousands of steps" (
-  shapes: [(Readings, Readings); 3],
-  short_profiles: u8,
-) {
-  profiles = shapes.map(((steps, later)) => profile_of(steps, later))
-    + List.filled(short_profiles % 16, profile_of(1, 1))
-  study = Study { ..ocxo(), profiles }
-  var board = Scoreboard.new(study, Plan { seed: 7, trials: Int.max_value(), workers: 1 })
-  var steps = 0
-  for _ in 0..10 {
-    batch = board.next_batch() else panic("the sweep is endless")
-    for index in batch.start..batch.end {
-      drawn = profiles[trial.run(study, trial.seed_of(7, index)).profile_index]
-      steps += drawn.name.to_int() else panic("not a count of steps")
-    }
-  }
-
-  expect 1000 <= steps / 10 <= 10_000
-}
-
-// The plain model: runs the trials one after another, and says how many it took to reach the limit.
-fn trials_to_limit(study: Study, plan: Plan) -> Size {
-  var trials = 0, overruns = 0
-  while trials < plan.trials and overruns != plan.max_overruns {
-    if trial.run(study, trial.seed_of(plan.seed, trials)).error > study.budget_ps { overruns += 1 }
-    trials += 1
-  }
-
-  trials
-}
-
 test "a sweep with a limit ends with the trial that reaches it, for any number of workers" {
   // The last limit is more than the trials can reach.
   plan = Plan { seed: 7, trials: 9000, workers: each(1, 3, 256), max_overruns: each(1, 900, 9000) }
@@ -324,26 +229,6 @@ test "a sweep that's stopped short of its limit loses no trial that finished ear
   }
 }
 
-type Limit = Int where 1 <= it <= 12
-
-test "in whatever order batches are handed in, the results are those of the first trials" (
-  seed: u64,
-  limit: Limit,
-) {
-  plan = Plan { seed, trials: 41, workers: 1, by_profile: true, max_overruns: limit }
-  var board = Scoreboard { ..Scoreboard.new(ocxo(), plan), batch_size: 3 }
-  var batches = List<Batch>(), rng = random.new(seed)
-  while board.next_batch() is some(batch) { batches.push(batch) }
-  rng.shuffle(edit batches)
-
-  last = trials_to_limit(ocxo(), plan)
-  for at, batch in batches {
-    board.hand_in(batch.start, try_batch(ocxo(), plan, batch))
-    first_missing = batches[at + 1..].map(later => later.start).min() else plan.trials
-    expect_profiles_of(board.results(), ocxo(), seed, min(first_missing, last))
-  }
-}
-
 test "a trial that can't be recorded only fails a sweep that gets as far as it" {
   // Every trial overruns, so the limit is a number of trials.
   absurd = Study { ..ocxo(), frequency_error_ppb: Spread { sigma: 5e10 } }
@@ -354,13 +239,13 @@ test "a trial that can't be recorded only fails a sweep that gets as far as it" 
   }) else panic("no trial fails")
 
   plan = Plan { seed, trials: 200, workers: 3, max_overruns: failing }
-  with Board = Scoreboard { ..Scoreboard.new(absurd, plan), batch_size: each(2, 3, 200) } {
+  with Board = board_with_batches_of(each(2, 3, 200), absurd, plan) {
     simulate(only: [], () => run_workers(absurd, plan))
     expect_results_of(Board.snapshot(), absurd, seed, failing)
   }
 
   further = Plan { ..plan, max_overruns: failing + 1 }
-  with Board = Scoreboard { ..Scoreboard.new(absurd, further), batch_size: 2 } {
+  with Board = board_with_batches_of(2, absurd, further) {
     expect simulate(only: [], () => run_workers(absurd, further)) fails trial.ErrorTooLarge {}
   }
 }

@@ -1,0 +1,72 @@
+import random
+import ./batch { try_batch }
+import ./profile { Profile }
+import ./samples { ocxo }
+import ./sweep_model { expect_profiles_of, trials_to_limit }
+
+// Returns a new scoreboard whose batches have just this many trials.
+pub fn board_with_batches_of(
+  batch_size: Positive,
+  study: Study,
+  plan: Plan,
+  lead: Positive = max_lead,
+) -> Scoreboard {
+  Scoreboard { ..Scoreboard.new(study, plan), batch_size, max_lead: lead }
+}
+
+// Its name is the number of steps that it takes in a day. `later` readings are from then on.
+pub fn profile_of(steps: Size, later: Size) -> Profile {
+  times = List.filled_by(steps, n => n) + List.filled_by(later, n => 86_400 + n)
+  Profile { name: "{steps}", readings: times.map(time => (time, F64(20 + time % 2))) }
+}
+
+test "readings after the holdover don't shrink a batch" {
+  year = List.filled_by(8761, hour => (hour * 3600, F64(20 + hour % 5)))
+  plan = Plan { seed: 7, trials: 500_000, workers: 4 }
+  logged = Study { ..ocxo(), profiles: [Profile { name: "log", readings: year }] }
+  trimmed = Study { ..ocxo(), profiles: [Profile { name: "log", readings: year[..25] }] }
+  expect Scoreboard.new(logged, plan).batch_size == Scoreboard.new(trimmed, plan).batch_size
+}
+
+type Readings = Int where 1 <= it <= 1000
+
+// Too little work in a batch leaves the workers waiting for the lock, and too much delays a stop.
+test "whatever the profiles are, a batch takes some thousands of steps" (
+  shapes: [(Readings, Readings); 3],
+  short_profiles: u8,
+) {
+  profiles = shapes.map(((steps, later)) => profile_of(steps, later))
+    + List.filled(short_profiles % 16, profile_of(1, 1))
+  study = Study { ..ocxo(), profiles }
+  var board = Scoreboard.new(study, Plan { seed: 7, trials: Int.max_value(), workers: 1 })
+  var steps = 0
+  for _ in 0..10 {
+    batch = board.next_batch() else panic("the sweep is endless")
+    for index in batch.start..batch.end {
+      drawn = profiles[trial.run(study, trial.seed_of(7, index)).profile_index]
+      steps += drawn.name.to_int() else panic("not a count of steps")
+    }
+  }
+
+  expect 1000 <= steps / 10 <= 10_000
+}
+
+type Limit = Int where 1 <= it <= 12
+
+test "in whatever order batches are handed in, the results are those of the first trials" (
+  seed: u64,
+  limit: Limit,
+) {
+  plan = Plan { seed, trials: 41, workers: 1, by_profile: true, max_overruns: limit }
+  var board = board_with_batches_of(3, ocxo(), plan)
+  var batches = List<Batch>(), rng = random.new(seed)
+  while board.next_batch() is some(batch) { batches.push(batch) }
+  rng.shuffle(edit batches)
+
+  last = trials_to_limit(ocxo(), plan)
+  for at, batch in batches {
+    board.hand_in(batch.start, try_batch(ocxo(), plan, batch))
+    first_missing = batches[at + 1..].map(later => later.start).min() else plan.trials
+    expect_profiles_of(board.results(), ocxo(), seed, min(first_missing, last))
+  }
+}
