@@ -1,4 +1,5 @@
 // Studies that the tests share.
+import ./profile { Profile }
 import ./study { Study }
 
 // About one trial in six overruns.
@@ -19,4 +20,10 @@ pub const ocxo_json = """
 
 pub fn ocxo() -> Study {
   study.parse(ocxo_json) catch e { panic("the sample is invalid: {e}") }
+}
+
+// It takes this many steps in a day, and has `later` readings from then on.
+pub fn profile_with_steps(steps: Size, later: Size) -> Profile {
+  times = List.filled_by(steps, n => n) + List.filled_by(later, n => 86_400 + n)
+  Profile { name: "wavering", readings: times.map(time => (time, F64(20 + time % 2))) }
 }

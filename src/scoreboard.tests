@@ -1,7 +1,7 @@
 import random
 import ./batch { try_batch }
 import ./profile { Profile }
-import ./samples { ocxo }
+import ./samples { ocxo, profile_with_steps }
 import ./sweep_model { expect_profiles_of, trials_to_limit }
 
 // Returns a new scoreboard whose batches have just this many trials.
@@ -14,12 +14,6 @@ pub fn board_with_batches_of(
   Scoreboard { ..Scoreboard.new(study, plan), batch_size, max_lead: lead }
 }
 
-// Its name is the number of steps that it takes in a day. `later` readings are from then on.
-pub fn profile_of(steps: Size, later: Size) -> Profile {
-  times = List.filled_by(steps, n => n) + List.filled_by(later, n => 86_400 + n)
-  Profile { name: "{steps}", readings: times.map(time => (time, F64(20 + time % 2))) }
-}
-
 test "readings after the holdover don't shrink a batch" {
   year = List.filled_by(8761, hour => (hour * 3600, F64(20 + hour % 5)))
   plan = Plan { seed: 7, trials: 500_000, workers: 4 }
@@ -30,21 +24,23 @@ test "readings after the holdover don't shrink a batch" {
 
 type Readings = Int where 1 <= it <= 1000
 
+// How many readings a profile has during the holdover, each of which is a step, and after it.
+data Shape { steps: Readings, later: Readings }
+
 // Too little work in a batch leaves the workers waiting for the lock, and too much delays a stop.
 test "whatever the profiles are, a batch takes some thousands of steps" (
-  shapes: [(Readings, Readings); 3],
+  shapes: [Shape; 3],
   short_profiles: u8,
 ) {
-  profiles = shapes.map(((steps, later)) => profile_of(steps, later))
-    + List.filled(short_profiles % 16, profile_of(1, 1))
+  all_shapes = shapes[..] + List.filled(short_profiles % 16, Shape { steps: 1, later: 1 })
+  profiles = all_shapes.map(shape => profile_with_steps(shape.steps, shape.later))
   study = Study { ..ocxo(), profiles }
   var board = Scoreboard.new(study, Plan { seed: 7, trials: Int.max_value(), workers: 1 })
   var steps = 0
   for _ in 0..10 {
     batch = board.next_batch() else panic("the sweep is endless")
     for index in batch.start..batch.end {
-      drawn = profiles[trial.run(study, trial.seed_of(7, index)).profile_index]
-      steps += drawn.name.to_int() else panic("not a count of steps")
+      steps += all_shapes[trial.run(study, trial.seed_of(7, index)).profile_index].steps
     }
   }
 

@@ -1,9 +1,9 @@
 import sim
-import ./samples { ocxo }
-import ./scoreboard { board_with_batches_of, profile_of }
+import ./samples { ocxo, profile_with_steps }
+import ./scoreboard { board_with_batches_of }
 import ./study { Spread }
 import ./sweep_model {
-  expect_profiles_of, expect_results_of, expect_tally_of, outcomes_of, trials_to_limit,
+  expect_profiles_of, expect_results_of, expect_snapshot_of, outcomes_of, trials_to_limit,
 }
 import ./trial
 
@@ -22,6 +22,12 @@ fn totals_agree() -> Bool {
     and above_budget == histogram.overruns
     and worst.size == min(histogram.trials, 10)
     and worst.count(outcome => outcome.error > histogram.budget) == min(histogram.overruns, 10)
+}
+
+fn rows_add_up() -> Bool {
+  Results { overall, tallies } = Board.results()
+  tallies.sum(tally => tally.odds.trials) == overall.histogram.trials
+    and tallies.sum(tally => tally.odds.overruns) == overall.histogram.overruns
 }
 
 // Tiny batches give the workers many chances to overtake each other, and to wait.
@@ -64,26 +70,33 @@ fn run_until(stop_after: Int, plan: Plan) {
 }
 
 test "a sweep that's stopped has the results of a shorter one" {
-  plan = Plan { seed: 7, trials: Int.max_value(), workers: 3 }
+  plan = Plan {
+    seed: 7,
+    trials: Int.max_value(),
+    workers: 3,
+    by_profile: each(false, true),
+    max_overruns: each(none, Int.max_value()),
+  }
+
   stop_after = each(0, 1, 15)
 
   // The sweep is endless, so a simulation would take a very late stop for a hang.
   sim.set_max_delay(100us)
   with Board = contended_board(plan) {
-    always(totals_agree, () => simulate(only: [], () => run_until(stop_after, plan)))
-    stopped = Board.snapshot()
-    expect stopped.histogram.trials >= stop_after
-    expect_results_of(stopped, ocxo(), plan.seed, stopped.histogram.trials)
+    always(
+      () => totals_agree() and (not plan.by_profile or rows_add_up()),
+      () => simulate(only: [], () => run_until(stop_after, plan)),
+    )
 
-    // Every trial that was handed out has been recorded.
-    expect Board.next_batch()?.start == stopped.histogram.trials
+    stopped = Board.results()
+    completed = stopped.overall.histogram.trials
+    expect completed >= stop_after
+    expect_results_of(stopped.overall, ocxo(), plan.seed, completed)
+    if plan.by_profile { expect_profiles_of(stopped, ocxo(), plan.seed, completed) }
+
+    // Every trial that was handed out has been recorded, even one that finished before its turn.
+    expect Board.next_batch()?.start == completed
   }
-}
-
-fn rows_add_up() -> Bool {
-  Results { overall, tallies } = Board.results()
-  tallies.sum(tally => tally.odds.trials) == overall.histogram.trials
-    and tallies.sum(tally => tally.odds.overruns) == overall.histogram.overruns
 }
 
 test "a sweep by profile has the same trials, each in its own profile's tally" {
@@ -96,20 +109,6 @@ test "however the workers interleave, the profiles add up at every step" {
   with Board = contended_board(plan) {
     always(rows_add_up, () => simulate(only: [], () => run_workers(ocxo(), plan)))
     expect_profiles_of(Board.results(), ocxo(), plan.seed, plan.trials)
-  }
-}
-
-test "a sweep by profile that's stopped has the tallies of a shorter one" {
-  plan = Plan { seed: 7, trials: Int.max_value(), workers: 3, by_profile: true }
-  stop_after = each(0, 1, 15)
-
-  // The sweep is endless, so a simulation would take a very late stop for a hang.
-  sim.set_max_delay(100us)
-  with Board = contended_board(plan) {
-    always(rows_add_up, () => simulate(only: [], () => run_until(stop_after, plan)))
-    stopped = Board.results()
-    expect stopped.overall.histogram.trials >= stop_after
-    expect_profiles_of(stopped, ocxo(), plan.seed, stopped.overall.histogram.trials)
   }
 }
 
@@ -146,7 +145,7 @@ test "with one worker, each snapshot has the results of a shorter sweep"
 
 // Its batches have two trials, since its three profiles take 2,048 steps on average.
 fn study_with_tiny_batches() -> Study {
-  Study { ..ocxo(), profiles: ocxo().profiles + [profile_of(6141, 1)] }
+  Study { ..ocxo(), profiles: ocxo().profiles + [profile_with_steps(6141, 1)] }
 }
 
 test "each snapshot that a watcher sees has the results of the trials in it" {
@@ -165,7 +164,7 @@ test "each snapshot that a watcher sees has the results of the trials in it" {
 
   with Watcher = Sightings {} {
     last = simulate(only: [], () => run(study, plan, interval, each => Watcher.add(each)))
-    expect_tally_of(last.overall, study, outcomes)
+    expect_snapshot_of(last.overall, study, outcomes)
 
     var earlier = Set<Int>()
     for snapshot in Watcher.all() {
@@ -174,7 +173,7 @@ test "each snapshot that a watcher sees has the results of the trials in it" {
         snapshot.histogram.counts[bucket] > 0
       })
 
-      expect_tally_of(snapshot, study, counted)
+      expect_snapshot_of(snapshot, study, counted)
       indexes = Set.of(counted.map(outcome => outcome.index))
       expect indexes.has_all(earlier)
 
@@ -211,21 +210,6 @@ test "however the workers interleave, no step passes the limit and the results a
     always(() => is_within_limit(plan), () => simulate(only: [], () => run_workers(ocxo(), plan)))
     expect Board.snapshot().histogram.overruns == plan.max_overruns
     expect_profiles_of(Board.results(), ocxo(), plan.seed, trials_to_limit(ocxo(), plan))
-  }
-}
-
-test "a sweep that's stopped short of its limit loses no trial that finished early" {
-  plan = Plan { seed: 7, trials: Int.max_value(), workers: 3, max_overruns: Int.max_value() }
-  stop_after = each(0, 1, 15)
-
-  // The sweep is endless, so a simulation would take a very late stop for a hang.
-  sim.set_max_delay(100us)
-  with Board = contended_board(plan) {
-    always(totals_agree, () => simulate(only: [], () => run_until(stop_after, plan)))
-    stopped = Board.snapshot()
-    expect stopped.histogram.trials >= stop_after
-    expect_results_of(stopped, ocxo(), plan.seed, stopped.histogram.trials)
-    expect Board.next_batch()?.start == stopped.histogram.trials
   }
 }
 

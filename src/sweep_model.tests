@@ -16,10 +16,11 @@ pub fn outcomes_of(study: Study, sweep_seed: u64, trials: Size) -> List<Outcome>
 
 // Runs the trials, and counts and sorts them afterward.
 pub fn expect_results_of(snapshot: Snapshot, study: Study, sweep_seed: u64, trials: Size) {
-  expect_tally_of(snapshot, study, outcomes_of(study, sweep_seed, trials))
+  expect_snapshot_of(snapshot, study, outcomes_of(study, sweep_seed, trials))
 }
 
-pub fn expect_tally_of(snapshot: Snapshot, study: Study, outcomes: [Outcome]) {
+// The snapshot is of just these trials, which are in the order of their indexes.
+pub fn expect_snapshot_of(snapshot: Snapshot, study: Study, outcomes: [Outcome]) {
   expect snapshot.worst == outcomes.sorted_by(outcome => -outcome.error).first_items(10)
   expect snapshot.histogram.budget == study.budget_ps
   expect snapshot.histogram.edges == study.empty_histogram().edges
