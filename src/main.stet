@@ -3,20 +3,16 @@ import cli
 import cores
 import io
 import json
-import sockets
-import system
-import tasks
 import ./odds { Target, Verdict }
+import ./output
 import ./plan { Plan, Positive, Workers }
 import ./qualification { Qualification }
 import ./report
 import ./scoreboard { Results }
+import ./stopping
 import ./study { Study }
 import ./sweep
 import ./trial
-
-// How long a stopped run's report may wait for its reader.
-const time_to_read = 1m
 
 // Finds the odds that an oscillator overruns its time budget during holdover.
 type Command =
@@ -42,36 +38,47 @@ Command is cli.Cli
 SweepOptions is cli.Cli
 QualifyOptions is cli.Cli
 
-fn print(text: Str) -> u8 {
-  io.write_stdout(text) catch e {
-    return io.report(3, "holdover: the report is incomplete: {e}")
+// True if the plan does what the options ask.
+spec fn follows(plan: Plan, options: SweepOptions) -> Bool {
+  plan.seed == options.seed
+    and plan.trials == options.trials
+    and plan.max_overruns == options.max_overruns
+    and if options.workers is some(workers) { plan.workers == workers }
+}
+
+fn SweepOptions.to_plan(self, by_profile: Bool) -> Plan {
+  Plan {
+    seed: @seed,
+    trials: @trials,
+    workers: @workers else cores.count(),
+    by_profile,
+    max_overruns: @max_overruns,
   }
-
-  0
 }
 
-// It waits for its reader until `stop` is woken, and then for `time_to_read` more.
-fn print_unless_unread(text: Str, stop: tasks.Watch) -> u8 {
-  tasks.cancel_when(
-    () => print(text),
-    () => {
-      if stop.wait() is :woke { _ = tasks.sleep(time_to_read) }
-    },
-  )
+fn sweep_with_progress(described: Study, plan: Plan, interval: Interval?) -> Results {
+  sweep.run(described, plan, interval else forever, snapshot => {
+    output.print_progress(report.of_progress(plan, snapshot.histogram))
+  })
 }
 
-// Prints a run's report, even if the run is stopped before this or during it.
-fn print_despite_stop(text: Str) -> u8 {
-  stopped = tasks.Notify.new()
-  stopped.watch(stop => {
-    tasks.cancel_when(
-      () => tasks.uncanceled(forever, () => print_unless_unread(text, stop)),
-      () => {
-        // A stop can't reach into `uncanceled`. It ends this sleep, and is passed on.
-        _ = tasks.sleep(forever)
-        stopped.wake_all()
-      },
-    )
+fn run_sweep(described: Study, options: SweepOptions) -> u8 {
+  claim before sweep.run(_, its_plan) { follows(its_plan, options) and not its_plan.by_profile }
+
+  plan = options.to_plan(by_profile: false)
+  stopping.run_until_signal(() => {
+    results = sweep_with_progress(described, plan, options.progress)
+    stopping.print_despite_stop(report.of_sweep(plan, results.overall))
+  })
+}
+
+fn run_qualify(described: Study, options: SweepOptions, target: Target) -> u8 {
+  claim before sweep.run(_, its_plan) { follows(its_plan, options) and its_plan.by_profile }
+
+  plan = options.to_plan(by_profile: true)
+  stopping.run_until_signal(() => {
+    results = sweep_with_progress(described, plan, options.progress)
+    print_qualification(described, plan, results, target)
   })
 }
 
@@ -91,58 +98,21 @@ fn print_qualification(described: Study, plan: Plan, results: Results, target: T
 
   part = Qualification(results.tallies, target, described.holdover_seconds)
   text = report.of_qualification(described, plan, results.overall.histogram, part)
-  exit_code = print_despite_stop(text)
+  exit_code = stopping.print_despite_stop(text)
   if exit_code != 0 { exit_code } else { exit_code_of(part.verdict()) }
 }
 
-// With a target, it runs the same trials and qualifies the part by them.
-fn run_sweep(path: Path, options: SweepOptions, target: Target?) -> u8 {
-  claim before sweep.run(_, its_plan) {
-    its_plan.seed == options.seed
-      and its_plan.trials == options.trials
-      and its_plan.max_overruns == options.max_overruns
-      and its_plan.by_profile == (target is not none)
-      and if options.workers is some(workers) { its_plan.workers == workers }
-  }
-
-  described = study.parse(io.read(path))
-  plan = Plan {
-    seed: options.seed,
-    trials: options.trials,
-    workers: options.workers else cores.count(),
-    by_profile: target is not none,
-    max_overruns: options.max_overruns,
-  }
-
-  // The trials in hand may take any time to finish, and there's no report until they have.
-  (exit_code, received) = sockets.until_signal([:int, :term, :hup], forever, () => {
-    results = sweep.run(described, plan, options.progress else forever, snapshot => {
-      // Unlike a print, this gives up soon after a signal if nobody is reading, so the report isn't
-      // lost behind it.
-      Log.line(system.unquoted_line(report.of_progress(plan, snapshot.histogram)))
-    })
-
-    match target {
-      some(allowed) => print_qualification(described, plan, results, allowed)
-      none => print_despite_stop(report.of_sweep(plan, results.overall))
-    }
-  })
-
-  // Ending by the signal tells a shell or a script that the sweep was cut short.
-  if received is some(signal) { Signals.exit_with_signal(signal) }
-  exit_code
+fn run_trial(described: Study, seed: u64) -> u8 {
+  output.print_report(report.of_trial(described, trial.run(described, seed)))
 }
 
-fn run_trial(path: Path, seed: u64) -> u8 {
-  described = study.parse(io.read(path))
-  print(report.of_trial(described, trial.run(described, seed)))
-}
+fn read_study(file: cli.File) -> Study { study.parse(io.read(file.path())) }
 
 fn run(command: Command) -> u8 {
   match command {
-    :sweep(file, options) => run_sweep(file.path(), options, none)
-    :qualify(file, wanted, options) => run_sweep(file.path(), options, wanted.target)
-    :trial(file, seed) => run_trial(file.path(), seed)
+    :sweep(file, options) => run_sweep(read_study(file), options)
+    :qualify(file, wanted, options) => run_qualify(read_study(file), options, wanted.target)
+    :trial(file, seed) => run_trial(read_study(file), seed)
   }
 }
 
