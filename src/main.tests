@@ -1,33 +1,14 @@
 // These tests run the real main on a simulated machine.
 import unix
 import server/scenarios { CommandResult, HostProcess, run_command, start_command }
-import ./samples { ocxo_json }
-
-// Every part gains exactly 1,000 ps a second.
-fn exact_json(budget: Int, seconds: Int) -> Text {
-  """
-    \{
-      "budget_ps": {budget},
-      "holdover_seconds": {seconds},
-      "frequency_error_ppb": \{ "mean": 1 },
-      "aging_ppb_per_day": \{},
-      "temperature_ppb_per_c": \{ "mean": 0.5 },
-      "profiles": [\{ "name": "steady", "readings": [[0, 25], [{seconds}, 25]] }],
-      "bucket_edges_ps": [1000, 2000]
-    }
-    """
+import ./samples {
+  exact_json, flat_json, gaining_json, good_part_json, logged_json, ocxo_example_json,
+  two_profiles_json,
 }
 
-fn with_tool(scene: fn()) {
-  files: List<(Str, [u8])> = [
-    ("ocxo.json", ocxo_json.bytes),
-    ("on-budget.json", exact_json(5000, 5).bytes),
-    ("over-budget.json", exact_json(4999, 5).bytes),
-    ("endless.json", exact_json(5000, Int.max_value()).bytes),
-    ("invalid.json", exact_json(5000, 0).bytes),
-  ]
-
-  scenarios.run(main, autostart: false, files: files, scene)
+// Runs `scene` on a machine where the study is in study.json.
+fn with_study(study: Str, scene: fn()) {
+  scenarios.run(main, autostart: false, files: [("study.json", study.bytes)], scene)
 }
 
 test "a trial prints what it drew and how it ended" with scenarios {
@@ -42,32 +23,15 @@ test "a trial prints what it drew and how it ended" with scenarios {
     holds for                5 s
 
     """
-  with_tool(() => {
-    expect run_command("trial on-budget.json 18446744073709551615")
+  with_study(gaining_json(5000, 5), () => {
+    expect run_command("trial study.json 18446744073709551615")
       == CommandResult { stdout: expected }
-    expect run_command("trial over-budget.json 1").stdout
+  })
+
+  with_study(gaining_json(4999, 5), () => {
+    expect run_command("trial study.json 1").stdout
       .ends_with("4,999 ps, overrun\nholds for                4 s\n")
   })
-}
-
-// The study's terms have no spread, and all but the frequency error may be left at 0.
-fn exact_study(budget: Int, seconds: Int, frequency: F64, profiles: Str, per_c: F64 = 0) -> Text {
-  """
-    \{
-      "budget_ps": {budget},
-      "holdover_seconds": {seconds},
-      "frequency_error_ppb": \{ "mean": {frequency} },
-      "aging_ppb_per_day": \{},
-      "temperature_ppb_per_c": \{ "mean": {per_c} },
-      "profiles": [{profiles}]
-    }
-    """
-}
-
-const bench = `{ "name": "bench", "readings": [[0, 25], [100, 25]] }`
-
-fn with_study(study: Str, scene: fn()) {
-  scenarios.run(main, autostart: false, files: [("study.json", study.bytes)], scene)
 }
 
 test "a slow clock holds until it's late by the whole budget" with scenarios {
@@ -82,58 +46,60 @@ test "a slow clock holds until it's late by the whole budget" with scenarios {
     holds for                60 s
 
     """
-  with_study(exact_study(60_000, 100, -1, bench), () => {
+  with_study(exact_json(60_000, 100, [flat_json("bench", 100)], frequency: -1), () => {
     expect run_command("trial study.json 5") == CommandResult { stdout: expected }
   })
 }
 
 test "a sweep prints the same report on any number of workers" with scenarios {
-  with_tool(() => {
-    alone = run_command("sweep ocxo.json --trials 4000 --workers 1")
+  with_study(two_profiles_json, () => {
+    alone = run_command("sweep study.json --trials 4000 --workers 1")
     expect alone.exit_code == 0 and alone.stdout.contains("trials      4,000\n")
-    expect run_command("sweep ocxo.json --trials 4000 --workers 5") == alone
-    expect run_command("sweep ocxo.json --trials 4000") == alone
-    expect run_command("sweep ocxo.json --trials 4000 --seed 2").stdout.lines().last()
+    expect run_command("sweep study.json --trials 4000 --workers 5") == alone
+    expect run_command("sweep study.json --trials 4000") == alone
+    expect run_command("sweep study.json --trials 4000 --seed 2").stdout.lines().last()
       != alone.stdout.lines().last()
   })
 }
 
 test "each of the worst trials has the same error when it's rerun alone" with scenarios {
-  with_tool(() => {
-    swept = run_command("sweep ocxo.json --trials 300 --seed 42")
+  with_study(two_profiles_json, () => {
+    swept = run_command("sweep study.json --trials 300 --seed 42")
     for line in swept.stdout.lines().last_items(10) {
       [error, _index, seed] = line.words().list() else panic("not a row of the table: {line}")
-      expect run_command("trial ocxo.json {seed}").stdout.contains("  {error} ps at ")
+      expect run_command("trial study.json {seed}").stdout.contains("  {error} ps at ")
     }
   })
 }
 
 test "a sweep passes trials that are exactly on the budget, and no others" with scenarios {
-  with_tool(() => {
-    expect run_command("sweep on-budget.json --trials 3").stdout.contains("overruns    0 (0%)")
-    expect run_command("sweep over-budget.json --trials 3").stdout.contains("overruns    3 (100%)")
+  (budget, overruns) = each((5000, "0 (0%)"), (4999, "3 (100%)"))
+  with_study(gaining_json(budget, 5), () => {
+    expect run_command("sweep study.json --trials 3").stdout.contains("overruns    {overruns}")
   })
 }
 
 test "an option that's out of range is refused" with scenarios {
   option = each("--trials 0", "--workers 0", "--workers 257", "--seed -1", "--progress 0s")
   command = each("sweep", "qualify --target 1%")
-  with_tool(() => {
-    expect run_command("{command} ocxo.json {option}").exit_code == 2
+  with_study(two_profiles_json, () => {
+    expect run_command("{command} study.json {option}").exit_code == 2
   })
 }
 
 test "a study that can't be used is reported" with scenarios {
   (command, rest) = each(("trial", "1"), ("sweep", "--trials 5"), ("qualify", "--target 1%"))
-  with_tool(() => {
+  with_study(gaining_json(5000, 0), () => {
     expect run_command("{command} x {rest}")
       == CommandResult { exit_code: 2, stderr: "holdover: \"x\": no such file or folder\n" }
-    expect run_command("{command} invalid.json {rest}") == CommandResult {
+    expect run_command("{command} study.json {rest}") == CommandResult {
       exit_code: 2,
       stderr: "holdover: invalid study: \"holdover_seconds\": must be at least 1\n",
     }
+  })
 
-    expect run_command("{command} endless.json {rest}") == CommandResult {
+  with_study(gaining_json(5000, Int.max_value()), () => {
+    expect run_command("{command} study.json {rest}") == CommandResult {
       exit_code: 1,
       stderr: "holdover: a time error is too large to record, so check the study's units\n",
     }
@@ -142,33 +108,15 @@ test "a study that can't be used is reported" with scenarios {
 
 test "a report that nobody reads is an error" with scenarios {
   command = each(
-    "trial ocxo.json 1",
-    "sweep ocxo.json --trials 5",
-    "qualify ocxo.json --trials 5 --target 1%",
+    "trial study.json 1",
+    "sweep study.json --trials 5",
+    "qualify study.json --trials 5 --target 1%",
   )
-  with_tool(() => {
+  with_study(two_profiles_json, () => {
     process = start_command(command)
     process.close_output()
     expect process.wait_for_exit(1m) == 3
   })
-}
-
-// This is examples/ocxo.json, with any holdover.
-fn example(seconds: Int) -> Text {
-  """
-    \{
-      "budget_ps": 1500000,
-      "holdover_seconds": {seconds},
-      "frequency_error_ppb": \{ "mean": 0, "sigma": 0.003 },
-      "aging_ppb_per_day": \{ "mean": 0.008, "sigma": 0.006 },
-      "temperature_ppb_per_c": \{ "mean": 0.0002, "sigma": 0.0005 },
-      "profiles": [
-        \{ "name": "equipment room", "readings": [[0, 22], [43200, 24], [86400, 22]] },
-        \{ "name": "street cabinet", "readings": [[0, 15], [28800, 40], [50400, 35], [86400, 15]] },
-        \{ "name": "cooling fails", "readings": [[0, 22], [21600, 22], [28800, 45], [86400, 45]] }
-      ]
-    }
-    """
 }
 
 test "a part fails if any of its profiles does" with scenarios {
@@ -187,7 +135,7 @@ test "a part fails if any of its profiles does" with scenarios {
     cooling fails      982       130  10.3252%  16.8191%   63,509 s  fail      3387337865057435118
 
     """
-  with_study(example(86_400), () => {
+  with_study(ocxo_example_json(), () => {
     expect run_command("qualify study.json --target 2% --trials 3000 --seed 7 --workers 3")
       == CommandResult { exit_code: 4, stdout: expected }
   })
@@ -209,7 +157,7 @@ test "the part passes in the holdover that it's said to hold for" with scenarios
     cooling fails      982         0  0.0000%  0.9082%   50,309 s  pass     3387337865057435118
 
     """
-  with_study(example(50_309), () => {
+  with_study(ocxo_example_json(50_309), () => {
     expect run_command("qualify study.json --target 2% --trials 3000 --seed 7 --workers 1")
       == CommandResult { stdout: expected }
   })
@@ -231,7 +179,7 @@ test "it's undecided in a holdover that's a second longer" with scenarios {
     cooling fails      982         0  0.0000%  0.9082%   50,310 s  pass       3387337865057435118
 
     """
-  with_study(example(50_310), () => {
+  with_study(ocxo_example_json(50_310), () => {
     expect run_command("qualify study.json --target 2.00% --trials 3000 --seed 7")
       == CommandResult { exit_code: 5, stdout: expected }
   })
@@ -251,7 +199,7 @@ test "a range that ends on the target passes" with scenarios {
     bench       891         0  0.0000%  1.0000%       60 s  pass     12966619160104079557
 
     """
-  with_study(exact_study(60_000, 60, 1, bench), () => {
+  with_study(exact_json(60_000, 60, [flat_json("bench", 100)]), () => {
     expect run_command("qualify study.json --target 1% --trials 891")
       == CommandResult { stdout: expected }
   })
@@ -272,18 +220,14 @@ test "a range that begins on the target fails" with scenarios {
     warming      91        91  91.0000%  100.0000%       10 s  fail     12966619160104079557
 
     """
-  with_study(exact_study(5245, 21, 1, warming, per_c: -0.1), () => {
+  with_study(exact_json(5245, 21, [warming], per_c: -0.1), () => {
     expect run_command("qualify study.json --target 91% --trials 91")
       == CommandResult { exit_code: 4, stdout: expected }
   })
 }
 
 test "each profile has a row, even if its name repeats or no trial drew it" with scenarios {
-  profiles = [
-    `{ "name": "rack", "readings": [[0, 25], [60, 25]] }`,
-    `{ "name": "rack", "readings": [[0, 35], [60, 35]] }`,
-    `{ "name": "roof", "readings": [[0, -10], [60, -10]] }`,
-  ]
+  profiles = [flat_json("rack", 60, 25), flat_json("rack", 60, 35), flat_json("roof", 60, -10)]
   expected = """
     sweep seed  34
     trials      4
@@ -299,7 +243,7 @@ test "each profile has a row, even if its name repeats or no trial drew it" with
     roof          1         1  10.0000%  100.0000%    unknown  undecided  14392263831438590464
 
     """
-  with_study(exact_study(999, 60, 1, profiles.join(", ")), () => {
+  with_study(exact_json(999, 60, profiles), () => {
     expect run_command("qualify study.json --target 80% --trials 4 --seed 34")
       == CommandResult { exit_code: 5, stdout: expected }
   })
@@ -307,7 +251,7 @@ test "each profile has a row, even if its name repeats or no trial drew it" with
 
 test "a target that's missing or invalid is refused" with scenarios {
   option = each("", "--target 0.001", "--target 0%", "--target 100%", "--target -1%")
-  with_study(exact_study(60_000, 60, 1, bench), () => {
+  with_study(exact_json(60_000, 60, [flat_json("bench", 100)]), () => {
     refused = run_command("qualify study.json {option}")
     expect refused.exit_code == 2 and refused.stdout == "" and refused.stderr.contains("--target")
   })
@@ -372,7 +316,7 @@ test "a sweep ends with the trial that brings its overruns to the limit" with sc
            2,627,300        3,783  12906349435385703315
 
     """
-  expect_on_any_workers(example(86_400), "sweep study.json --max-overruns 300", CommandResult {
+  expect_on_any_workers(ocxo_example_json(), "sweep study.json --max-overruns 300", CommandResult {
     stdout: expected,
   })
 }
@@ -429,7 +373,7 @@ test "a limit of one ends a huge sweep at its first overrun" with scenarios {
 
     """
   expect_on_any_workers(
-    example(86_400),
+    ocxo_example_json(),
     "sweep study.json --max-overruns 1 --trials 1000000000000 --seed 7",
     CommandResult { stdout: expected },
   )
@@ -487,7 +431,7 @@ test "a sweep whose last trial reaches the limit has the usual report" with scen
 
     """
   expect_on_any_workers(
-    example(86_400),
+    ocxo_example_json(),
     "sweep study.json --max-overruns 5 --trials 49 --seed 7",
     CommandResult { stdout: expected },
   )
@@ -545,7 +489,7 @@ test "a sweep that runs out of trials first has the usual report" with scenarios
 
     """
   expect_on_any_workers(
-    example(86_400),
+    ocxo_example_json(),
     "sweep study.json --max-overruns 201 --trials 200 --seed 7",
     CommandResult { stdout: expected },
   )
@@ -596,7 +540,7 @@ test "a trial that's exactly on the budget doesn't count toward the limit" with 
 
     """
   expect_on_any_workers(
-    exact_study(10_000, 10, 1, `{ "name": "bench", "readings": [[0, 20], [10, 20]] }`),
+    exact_json(10_000, 10, [flat_json("bench", 10, 20)]),
     "sweep study.json --max-overruns 1 --trials 3",
     CommandResult { stdout: expected },
   )
@@ -619,7 +563,7 @@ test "the limit counts the overruns of all profiles together" with scenarios {
 
     """
   expect_on_any_workers(
-    example(86_400),
+    ocxo_example_json(),
     "qualify study.json --max-overruns 50 --target 2% --seed 7",
     CommandResult { stdout: expected, exit_code: 4 },
   )
@@ -642,7 +586,7 @@ test "a part can pass when it's stopped at the limit" with scenarios {
 
     """
   expect_on_any_workers(
-    example(86_400),
+    ocxo_example_json(),
     "qualify study.json --max-overruns 100 --target 25% --trials 1000000000",
     CommandResult { stdout: expected },
   )
@@ -651,7 +595,7 @@ test "a part can pass when it's stopped at the limit" with scenarios {
 test "a limit that isn't a whole number of at least 1 is refused" with scenarios {
   limit = each("0", "-1", "1.5", "1e3", "1,000", "ten", "9223372036854775808", "")
   command = each("sweep", "qualify --target 1%")
-  with_study(example(86_400), () => {
+  with_study(ocxo_example_json(), () => {
     refused = run_command("{command} study.json --max-overruns {limit}")
     expect refused.exit_code == 2 and refused.stdout == ""
     expect refused.stderr.contains("--max-overruns")
@@ -690,7 +634,7 @@ fn expect_whole_report(process: HostProcess, command: Str) {
 
 test "one Ctrl-C gets the report, even if the trials in hand take over a minute" with scenarios {
   command = each("sweep study.json", "qualify study.json --target 1%")
-  with_study(example(86_400), () => {
+  with_study(ocxo_example_json(), () => {
     process = start_endless("{command} --workers 3", 3)
     process.signal(:int)
     hold_up(process, 2m)
@@ -721,7 +665,7 @@ test "however long a run takes to stop, one signal gets its whole report" (
 ) with scenarios {
   command = if qualifies { "qualify study.json --target 5%" } else { "sweep study.json" }
   limit = if has_limit { " --max-overruns 1000000000" } else { "" }
-  with_study(logged_study(), () => {
+  with_study(logged_json(), () => {
     process = start_endless("{command}{limit} --workers {1 + more_workers}", 1 + more_lines)
     process.signal(signal_of(stop))
     scenarios.wait(1ms * ms_before_delay)
@@ -729,25 +673,6 @@ test "however long a run takes to stop, one signal gets its whole report" (
     expect process.wait_for_exit(1s) == Int(signal_of(stop).exit_code())
     expect_whole_report(process, command)
   })
-}
-
-// One of its profiles has a reading for every second.
-fn logged_study() -> Text {
-  readings = List.filled_by(901, second => "[{second}, {20 + second / 15 % 30}]")
-  """
-    \{
-      "budget_ps": 12000,
-      "holdover_seconds": 900,
-      "frequency_error_ppb": \{ "mean": 0, "sigma": 0.005 },
-      "aging_ppb_per_day": \{ "mean": 0.008, "sigma": 0.006 },
-      "temperature_ppb_per_c": \{ "mean": 0.0002, "sigma": 0.0005 },
-      "profiles": [
-        \{ "name": "logged", "readings": [{readings.join(", ")}] },
-        \{ "name": "steady", "readings": [[0, 20], [900, 20]] }
-      ],
-      "bucket_edges_ps": [2000, 4000, 8000, 16000, 24000]
-    }
-    """
 }
 
 test "256 workers sweep a study with a reading for every second" with scenarios {
@@ -782,7 +707,7 @@ test "256 workers sweep a study with a reading for every second" with scenarios 
               22,511        2,317   5293197857988453442
 
     """
-  with_study(logged_study(), () => {
+  with_study(logged_json(), () => {
     expect run_command("sweep study.json --trials 3000 --seed 3 --workers 256")
       == CommandResult { stdout: expected }
   })
@@ -803,7 +728,7 @@ test "256 workers qualify that study" with scenarios {
     steady    1,531        12   0.3384%   1.8044%      900 s  pass     3728050394650548917
 
     """
-  with_study(logged_study(), () => {
+  with_study(logged_json(), () => {
     expect run_command("qualify study.json --target 5% --trials 3000 --seed 3 --workers 256")
       == CommandResult { exit_code: 4, stdout: expected }
   })
@@ -841,7 +766,7 @@ test "256 workers stop at the overrun limit of that study" with scenarios {
               16,942          570   7579825145869141503
 
     """
-  with_study(logged_study(), () => {
+  with_study(logged_json(), () => {
     expect run_command("sweep study.json --max-overruns 40 --seed 3 --workers 256")
       == CommandResult { stdout: expected }
   })
@@ -870,23 +795,11 @@ test "256 workers with one trial between them print no progress" with scenarios 
                4,642            0  12740027877540924608
 
     """
-  with_study(logged_study(), () => {
+  with_study(logged_json(), () => {
     expect run_command("sweep study.json --trials 1 --seed 3 --workers 256 --progress 1s")
       == CommandResult { stdout: expected }
   })
 }
-
-// Its true odds of an overrun are 0.097%.
-const good_part = """
-  \{
-    "budget_ps": 3300000,
-    "holdover_seconds": 1000,
-    "frequency_error_ppb": \{ "sigma": 1 },
-    "aging_ppb_per_day": \{},
-    "temperature_ppb_per_c": \{},
-    "profiles": [\{ "name": "flat", "readings": [[0, 20], [1000, 20]] }]
-  }
-  """
 
 test "a good part can fail on a single overrun" with scenarios {
   expected = """
@@ -902,7 +815,7 @@ test "a good part can fail on a single overrun" with scenarios {
     flat         45         1  0.2040%  20.1664%    unknown  fail     13652284114088553891
 
     """
-  with_study(good_part, () => {
+  with_study(good_part_json, () => {
     expect run_command("qualify study.json --target 0.1% --seed 4 --max-overruns 1")
       == CommandResult { exit_code: 4, stdout: expected }
   })
@@ -922,7 +835,7 @@ test "that part is undecided at ten overruns" with scenarios {
     flat      9,880        10  0.0404%  0.2528%      854 s  undecided  13652284114088553891
 
     """
-  with_study(good_part, () => {
+  with_study(good_part_json, () => {
     expect run_command("qualify study.json --target 0.1% --seed 4 --max-overruns 10")
       == CommandResult { exit_code: 5, stdout: expected }
   })

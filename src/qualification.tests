@@ -1,6 +1,6 @@
 import ./plan { Plan }
 import ./profile { Profile }
-import ./samples { ocxo }
+import ./samples { two_profiles }
 import ./study { Study }
 import ./sweep
 
@@ -42,7 +42,12 @@ test "a profile passes in the holdover that it's said to hold for, and not in a 
 ) {
   // In this profile most errors turn back, and some cross the budget more than once.
   swings = Profile { name: "swings", readings: [(0, 20), (9000, 45), (30_000, -20), (86_400, 60)] }
-  study = Study { ..ocxo(), budget_ps: 1 + Int(budget) * 20, profiles: ocxo().profiles + [swings] }
+  study = Study {
+    ..two_profiles(),
+    budget_ps: 1 + Int(budget) * 20,
+    profiles: two_profiles().profiles + [swings],
+  }
+
   target = Target { share: percent * 10_000 }
   for at, row in qualify(study, target, seed).rows {
     held = row.holds_for else continue

@@ -1,6 +1,6 @@
 import ./odds { Target }
 import ./oscillator { Oscillator }
-import ./samples { ocxo }
+import ./samples { two_profiles }
 import ./tally { Tally }
 
 fn histogram_of(errors: [Int]) -> Histogram {
@@ -19,7 +19,7 @@ test "a trial's report names its own profile, and the time of its peak" {
   }
 
   trial = Trial { seed: 5, oscillator, profile_index: 1, error: 1_500_001, at_seconds: 1234.4 }
-  expect of_trial(ocxo(), trial) == """
+  expect of_trial(two_profiles(), trial) == """
     seed                     5
     profile                  warm day
     frequency error          0.001000000 ppb
@@ -87,7 +87,7 @@ test "a sweep that's stopped before its first trial gives no odds" {
 
 test "a qualification that's stopped before its first trial still has every row" {
   part = Qualification(List.filled(2, Tally.new(1500)), Target { share: 1000 }, 86_400)
-  expect of_qualification(ocxo(), thousand_trials, histogram_of([]), part) == """
+  expect of_qualification(two_profiles(), thousand_trials, histogram_of([]), part) == """
     sweep seed  9
     trials      0 of 1,000, stopped early
     budget      1,500 ps

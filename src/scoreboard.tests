@@ -1,7 +1,7 @@
 import random
 import ./batch { try_batch }
 import ./profile { Profile }
-import ./samples { ocxo, profile_with_steps }
+import ./samples { two_profiles, profile_with_steps }
 import ./sweep_model { expect_profiles_of, trials_to_limit }
 
 // Returns a new scoreboard whose batches have just this many trials.
@@ -17,8 +17,8 @@ pub fn board_with_batches_of(
 test "readings after the holdover don't shrink a batch" {
   year = List.filled_by(8761, hour => (hour * 3600, F64(20 + hour % 5)))
   plan = Plan { seed: 7, trials: 500_000, workers: 4 }
-  logged = Study { ..ocxo(), profiles: [Profile { name: "log", readings: year }] }
-  trimmed = Study { ..ocxo(), profiles: [Profile { name: "log", readings: year[..25] }] }
+  logged = Study { ..two_profiles(), profiles: [Profile { name: "log", readings: year }] }
+  trimmed = Study { ..two_profiles(), profiles: [Profile { name: "log", readings: year[..25] }] }
   expect Scoreboard.new(logged, plan).batch_size == Scoreboard.new(trimmed, plan).batch_size
 }
 
@@ -34,7 +34,7 @@ test "whatever the profiles are, a batch takes some thousands of steps" (
 ) {
   all_shapes = shapes[..] + List.filled(short_profiles % 16, Shape { steps: 1, later: 1 })
   profiles = all_shapes.map(shape => profile_with_steps(shape.steps, shape.later))
-  study = Study { ..ocxo(), profiles }
+  study = Study { ..two_profiles(), profiles }
   var board = Scoreboard.new(study, Plan { seed: 7, trials: Int.max_value(), workers: 1 })
   var steps = 0
   for _ in 0..10 {
@@ -54,15 +54,15 @@ test "in whatever order batches are handed in, the results are those of the firs
   limit: Limit,
 ) {
   plan = Plan { seed, trials: 41, workers: 1, by_profile: true, max_overruns: limit }
-  var board = board_with_batches_of(3, ocxo(), plan)
+  var board = board_with_batches_of(3, two_profiles(), plan)
   var batches = List<Batch>(), rng = random.new(seed)
   while board.next_batch() is some(batch) { batches.push(batch) }
   rng.shuffle(edit batches)
 
-  last = trials_to_limit(ocxo(), plan)
+  last = trials_to_limit(two_profiles(), plan)
   for at, batch in batches {
-    board.hand_in(batch.start, try_batch(ocxo(), plan, batch))
+    board.hand_in(batch.start, try_batch(two_profiles(), plan, batch))
     first_missing = batches[at + 1..].map(later => later.start).min() else plan.trials
-    expect_profiles_of(board.results(), ocxo(), seed, min(first_missing, last))
+    expect_profiles_of(board.results(), two_profiles(), seed, min(first_missing, last))
   }
 }

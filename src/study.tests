@@ -1,15 +1,15 @@
-import ./samples { ocxo, ocxo_json }
+import ./samples { two_profiles, two_profiles_json }
 
 // Returns why the sample is refused once `part` of it has been replaced.
 fn refusal(part: Str, replacement: Str) -> Text {
-  _ = parse(ocxo_json.replace(part, replacement)) catch e { return "{e}" }
+  _ = parse(two_profiles_json.replace(part, replacement)) catch e { return "{e}" }
   "accepted"
 }
 
 test "a study is read, and a spread's mean is 0 unless it's given" {
-  expect ocxo().budget_ps == 1_500_000
-  expect ocxo().frequency_error_ppb == Spread { mean: 0, sigma: 0.005 }
-  expect ocxo().profiles[1].readings == [(0, 20), (43_200, 35), (86_400, 20)]
+  expect two_profiles().budget_ps == 1_500_000
+  expect two_profiles().frequency_error_ppb == Spread { mean: 0, sigma: 0.005 }
+  expect two_profiles().profiles[1].readings == [(0, 20), (43_200, 35), (86_400, 20)]
 }
 
 test "a number that's out of range is refused" {
@@ -41,7 +41,8 @@ test "a profile has to cover the holdover, in order" {
 }
 
 test "a study needs a profile" {
-  (_, some(rest)) = ocxo_json.cut_text(`"profiles": [`) else panic("the sample has no profiles")
+  (_, some(rest)) =
+    two_profiles_json.cut_text(`"profiles": [`) else panic("the sample has no profiles")
   (profiles, _) = rest.cut_text("\n  ],")
   expect refusal(profiles, "") == `"profiles": needs at least one profile`
 }
@@ -53,11 +54,11 @@ test "a number that isn't finite is refused" {
 }
 
 test "the study's own edges replace the default ones" {
-  expect ocxo().empty_histogram().edges == [0, 500_000, 1_000_000, 1_500_001, 3_000_000]
+  expect two_profiles().empty_histogram().edges == [0, 500_000, 1_000_000, 1_500_001, 3_000_000]
 }
 
 test "the default edges are fractions of the budget" {
-  edges = Study { ..ocxo(), budget_ps: 1000, bucket_edges_ps: none }.empty_histogram().edges
+  edges = Study { ..two_profiles(), budget_ps: 1000, bucket_edges_ps: none }.empty_histogram().edges
   expect edges == [
     0, 100, 200, 300, 400, 500, 600, 700, 800, 900, 1001,
     1100, 1200, 1300, 1400, 1500, 1600, 1700, 1800, 1900, 2000, 2500, 3000, 4000, 5000, 10_000,
@@ -65,21 +66,22 @@ test "the default edges are fractions of the budget" {
 }
 
 test "a default edge is rounded down, so those of a tiny budget merge" {
-  expect Study { ..ocxo(), budget_ps: 3, bucket_edges_ps: none }.empty_histogram().edges
+  expect Study { ..two_profiles(), budget_ps: 3, bucket_edges_ps: none }.empty_histogram().edges
     == [0, 1, 2, 3, 4, 5, 6, 7, 9, 12, 15, 30]
 }
 
 test "an empty list of edges doesn't bring back the default ones" {
-  expect Study { ..ocxo(), bucket_edges_ps: [] }.empty_histogram().edges == [0, 1_500_001]
+  expect Study { ..two_profiles(), bucket_edges_ps: [] }.empty_histogram().edges == [0, 1_500_001]
 }
 
 test "every budget has default edges, none of them repeated" (budget: Budget) {
-  edges = Study { ..ocxo(), budget_ps: budget, bucket_edges_ps: none }.empty_histogram().edges
+  edges =
+    Study { ..two_profiles(), budget_ps: budget, bucket_edges_ps: none }.empty_histogram().edges
   expect Set.of(edges).size == edges.size
 }
 
 test "damaged input is read or refused, with no panic" (position: u16, new_byte: u8?) {
-  var source = copy ocxo_json.bytes
+  var source = copy two_profiles_json.bytes
   index = Int(position) % source.size
   if new_byte is some(byte) { source[index] = byte } else { source.truncate(index) }
   study = parse(source) catch _ { return }

@@ -1,5 +1,5 @@
 import sim
-import ./samples { ocxo, profile_with_steps }
+import ./samples { two_profiles, profile_with_steps }
 import ./scoreboard { board_with_batches_of }
 import ./study { Spread }
 import ./sweep_model {
@@ -31,19 +31,21 @@ fn rows_add_up() -> Bool {
 }
 
 // Tiny batches give the workers many chances to overtake each other, and to wait.
-fn contended_board(plan: Plan) -> Scoreboard { board_with_batches_of(2, ocxo(), plan, lead: 8) }
+fn contended_board(plan: Plan) -> Scoreboard {
+  board_with_batches_of(2, two_profiles(), plan, lead: 8)
+}
 
 test "the results are those of running the trials in order, for any number of workers" {
   // A batch of the sample is 2,731 trials.
   plan = Plan { seed: 7, trials: each(1, 2731, 2732, 9000), workers: each(1, 3, 256) }
-  expect_results_of(run_unwatched(ocxo(), plan), ocxo(), plan.seed, plan.trials)
+  expect_results_of(run_unwatched(two_profiles(), plan), two_profiles(), plan.seed, plan.trials)
 }
 
 test "however the workers interleave, the totals agree at every step and the results are the same" {
   plan = Plan { seed: 7, trials: 25, workers: 3 }
   with Board = contended_board(plan) {
-    always(totals_agree, () => simulate(only: [], () => run_workers(ocxo(), plan)))
-    expect_results_of(Board.snapshot(), ocxo(), plan.seed, plan.trials)
+    always(totals_agree, () => simulate(only: [], () => run_workers(two_profiles(), plan)))
+    expect_results_of(Board.snapshot(), two_profiles(), plan.seed, plan.trials)
   }
 }
 
@@ -52,7 +54,7 @@ test "no snapshot has only a part of a batch" {
   with Board = contended_board(plan) {
     always(
       () => Board.snapshot().histogram.trials % 2 == 0,
-      () => simulate(only: [], () => run_workers(ocxo(), plan)),
+      () => simulate(only: [], () => run_workers(two_profiles(), plan)),
     )
 
     expect Board.snapshot().histogram.trials == 12
@@ -62,7 +64,7 @@ test "no snapshot has only a part of a batch" {
 // Stops the workers once they've recorded at least this many trials.
 fn run_until(stop_after: Int, plan: Plan) {
   tasks.cancel_when(
-    () => run_workers(ocxo(), plan),
+    () => run_workers(two_profiles(), plan),
     () => {
       while Board.snapshot().histogram.trials < stop_after { _ = tasks.sleep(0s) }
     },
@@ -91,8 +93,10 @@ test "a sweep that's stopped has the results of a shorter one" {
     stopped = Board.results()
     completed = stopped.overall.histogram.trials
     expect completed >= stop_after
-    expect_results_of(stopped.overall, ocxo(), plan.seed, completed)
-    if plan.by_profile { expect_profiles_of(stopped, ocxo(), plan.seed, completed) }
+    expect_results_of(stopped.overall, two_profiles(), plan.seed, completed)
+    if plan.by_profile {
+      expect_profiles_of(stopped, two_profiles(), plan.seed, completed)
+    }
 
     // Every trial that was handed out has been recorded, even one that finished before its turn.
     expect Board.next_batch()?.start == completed
@@ -101,14 +105,19 @@ test "a sweep that's stopped has the results of a shorter one" {
 
 test "a sweep by profile has the same trials, each in its own profile's tally" {
   plan = Plan { seed: 7, trials: each(1, 6000), workers: each(1, 3), by_profile: true }
-  expect_profiles_of(run(ocxo(), plan, forever, _ => {}), ocxo(), plan.seed, plan.trials)
+  expect_profiles_of(
+    run(two_profiles(), plan, forever, _ => {}),
+    two_profiles(),
+    plan.seed,
+    plan.trials,
+  )
 }
 
 test "however the workers interleave, the profiles add up at every step" {
   plan = Plan { seed: 7, trials: 25, workers: 3, by_profile: true }
   with Board = contended_board(plan) {
-    always(rows_add_up, () => simulate(only: [], () => run_workers(ocxo(), plan)))
-    expect_profiles_of(Board.results(), ocxo(), plan.seed, plan.trials)
+    always(rows_add_up, () => simulate(only: [], () => run_workers(two_profiles(), plan)))
+    expect_profiles_of(Board.results(), two_profiles(), plan.seed, plan.trials)
   }
 }
 
@@ -122,8 +131,8 @@ fn Sightings.all(self) -> List<Snapshot> { @snapshots }
 test "a watcher sees results that grow, and changes nothing" with Watcher = Sightings {} {
   plan = Plan { seed: 7, trials: 10_000, workers: 2 }
   expect_results_of(
-    run(ocxo(), plan, 0s, each => Watcher.add(each)).overall,
-    ocxo(),
+    run(two_profiles(), plan, 0s, each => Watcher.add(each)).overall,
+    two_profiles(),
     7,
     plan.trials,
   )
@@ -145,7 +154,7 @@ test "with one worker, each snapshot has the results of a shorter sweep"
 
 // Its batches have two trials, since its three profiles take 2,048 steps on average.
 fn study_with_tiny_batches() -> Study {
-  Study { ..ocxo(), profiles: ocxo().profiles + [profile_with_steps(6141, 1)] }
+  Study { ..two_profiles(), profiles: two_profiles().profiles + [profile_with_steps(6141, 1)] }
 }
 
 test "each snapshot that a watcher sees has the results of the trials in it" {
@@ -185,7 +194,7 @@ test "each snapshot that a watcher sees has the results of the trials in it" {
 }
 
 test "a trial that can't be recorded fails the sweep" {
-  absurd = Study { ..ocxo(), frequency_error_ppb: Spread { sigma: 5e10 } }
+  absurd = Study { ..two_profiles(), frequency_error_ppb: Spread { sigma: 5e10 } }
   expect run_unwatched(absurd, Plan {
     seed: 7,
     trials: 5000,
@@ -196,26 +205,39 @@ test "a trial that can't be recorded fails the sweep" {
 test "a sweep with a limit ends with the trial that reaches it, for any number of workers" {
   // The last limit is more than the trials can reach.
   plan = Plan { seed: 7, trials: 9000, workers: each(1, 3, 256), max_overruns: each(1, 900, 9000) }
-  expect_results_of(run_unwatched(ocxo(), plan), ocxo(), plan.seed, trials_to_limit(ocxo(), plan))
+  expect_results_of(
+    run_unwatched(two_profiles(), plan),
+    two_profiles(),
+    plan.seed,
+    trials_to_limit(two_profiles(), plan),
+  )
 }
 
 fn is_within_limit(plan: Plan) -> Bool {
   histogram = Board.snapshot().histogram
-  totals_agree() and rows_add_up() and histogram.trials <= trials_to_limit(ocxo(), plan)
+  totals_agree() and rows_add_up() and histogram.trials <= trials_to_limit(two_profiles(), plan)
 }
 
 test "however the workers interleave, no step passes the limit and the results are the same" {
   plan = Plan { seed: 7, trials: 60, workers: 3, by_profile: true, max_overruns: each(1, 2, 3, 4) }
   with Board = contended_board(plan) {
-    always(() => is_within_limit(plan), () => simulate(only: [], () => run_workers(ocxo(), plan)))
+    always(
+      () => is_within_limit(plan),
+      () => simulate(only: [], () => run_workers(two_profiles(), plan)),
+    )
     expect Board.snapshot().histogram.overruns == plan.max_overruns
-    expect_profiles_of(Board.results(), ocxo(), plan.seed, trials_to_limit(ocxo(), plan))
+    expect_profiles_of(
+      Board.results(),
+      two_profiles(),
+      plan.seed,
+      trials_to_limit(two_profiles(), plan),
+    )
   }
 }
 
 test "a trial that can't be recorded only fails a sweep that gets as far as it" {
   // Every trial overruns, so the limit is a number of trials.
-  absurd = Study { ..ocxo(), frequency_error_ppb: Spread { sigma: 5e10 } }
+  absurd = Study { ..two_profiles(), frequency_error_ppb: Spread { sigma: 5e10 } }
   seed: u64 = each(7, 8, 9)
   failing = List.filled_by(200, index => trial.seed_of(seed, index)).find_where(its_seed => {
     _ = trial.run(absurd, its_seed) catch _ { return true }
@@ -238,7 +260,7 @@ test "a trial that can't be recorded only fails a sweep that gets as far as it" 
 fn run_with_straggler(plan: Plan, resume: concurrent fn(Batch)) {
   first = Board.next_batch() else panic("there's always a trial")
   tasks.cancel_when(
-    () => run_workers(ocxo(), plan),
+    () => run_workers(two_profiles(), plan),
     () => {
       _ = tasks.sleep(1h)
       expect not Board.has_room() and Board.snapshot().histogram.trials == 0
@@ -250,14 +272,19 @@ fn run_with_straggler(plan: Plan, resume: concurrent fn(Batch)) {
 test "workers wait for one that falls behind, and go on when it catches up" {
   // This seed's first trial overruns, so a limit of 1 is reached while the others are waiting.
   plan = Plan { seed: 6, trials: Int.max_value(), workers: 3, max_overruns: each(1, 10) }
-  expect trials_to_limit(ocxo(), Plan { ..plan, max_overruns: 1 }) == 1
+  expect trials_to_limit(two_profiles(), Plan { ..plan, max_overruns: 1 }) == 1
   with Board = contended_board(plan) {
     simulate(only: [], () => run_with_straggler(plan, first => {
-      record_in_order(first.start, try_batch(ocxo(), plan, first))
+      record_in_order(first.start, try_batch(two_profiles(), plan, first))
       _ = tasks.sleep(forever)
     }))
 
-    expect_results_of(Board.snapshot(), ocxo(), plan.seed, trials_to_limit(ocxo(), plan))
+    expect_results_of(
+      Board.snapshot(),
+      two_profiles(),
+      plan.seed,
+      trials_to_limit(two_profiles(), plan),
+    )
   }
 }
 

@@ -1,12 +1,12 @@
 import ./histogram { Budget }
 import ./profile { Profile, Reading }
-import ./samples { ocxo }
+import ./samples { two_profiles }
 import ./study { Spread }
 
 // The only error is a starting frequency error, so the time error is 86,400,000 ps for each ppb.
 fn frequency_study(take spread: Spread) -> Study {
   Study {
-    ..ocxo(),
+    ..two_profiles(),
     frequency_error_ppb: spread,
     aging_ppb_per_day: Spread {},
     temperature_ppb_per_c: Spread {},
@@ -152,7 +152,8 @@ test "a seed reruns its trial with another budget and other edges" (
   budget_ps: Budget,
   bucket_edges_ps: List<Picoseconds>?,
 ) {
-  expect run(Study { ..ocxo(), budget_ps, bucket_edges_ps }, seed) == run(ocxo(), seed)
+  expect run(Study { ..two_profiles(), budget_ps, bucket_edges_ps }, seed)
+    == run(two_profiles(), seed)
 }
 
 test "sweeps with neighboring seeds share no trials" {
@@ -175,7 +176,7 @@ test "errors follow the normal distribution" {
 }
 
 test "each term comes from its own spread, independently of the others and of the profile" {
-  trials = trials_of(ocxo(), 20_000)
+  trials = trials_of(two_profiles(), 20_000)
   all_one_sigma_high = fraction_where(trials, trial => {
     trial.oscillator.frequency_error_ppb > 0.005
       and trial.oscillator.aging_ppb_per_day > 0.02
