@@ -1,0 +1,89 @@
+// The sweep command, run to its last trial.
+import server/scenarios { CommandResult, run_command }
+import ../main { with_study }
+import ../samples { gaining_json, logged_json, two_profiles_json }
+
+test "a sweep prints the same report on any number of workers" with scenarios {
+  with_study(two_profiles_json, () => {
+    alone = run_command("sweep study.json --trials 4000 --workers 1")
+    expect alone.exit_code == 0 and alone.stdout.contains("trials      4,000\n")
+    expect run_command("sweep study.json --trials 4000 --workers 5") == alone
+    expect run_command("sweep study.json --trials 4000") == alone
+    expect run_command("sweep study.json --trials 4000 --seed 2").stdout.lines().last()
+      != alone.stdout.lines().last()
+  })
+}
+
+test "a sweep passes trials that are exactly on the budget, and no others" with scenarios {
+  (budget, overruns) = each((5000, "0 (0%)"), (4999, "3 (100%)"))
+  with_study(gaining_json(budget, 5), () => {
+    expect run_command("sweep study.json --trials 3").stdout.contains("overruns    {overruns}")
+  })
+}
+
+test "256 workers sweep a study with a reading for every second" with scenarios {
+  expected = """
+    sweep seed  3
+    trials      3,000
+    budget      12,000 ps
+    overruns    220 (7.34%)
+    p50         below 8,000 ps
+    p99         below 24,000 ps
+    p99.9       at least 24,000 ps
+
+    from (ps)  below (ps)  trials  cumulative  # held, ! overrun
+            0       2,000     808      26.93%  ####################################
+        2,000       4,000     686      49.80%  ###############################
+        4,000       8,000     914      80.26%  ########################################
+        8,000      12,001     372      92.66%  #################
+       12,001      16,000     149      97.63%  !!!!!!!
+       16,000      24,000      64      99.76%  !!!
+       24,000           -       7     100.00%  !
+
+    worst error (ps)  trial index            trial seed
+              30,619          996   1999570415282166448
+              27,912        2,927  16936915399870016267
+              27,033        2,508  10261550394184973018
+              26,100        2,262   8469218939621821729
+              24,771          764   6570048155001090742
+              24,472        2,196   8141059091523492480
+              24,081        2,011   7964062761767108666
+              23,525        1,356  12057866155164486347
+              23,457        2,329    619236384711096108
+              22,511        2,317   5293197857988453442
+
+    """
+  with_study(logged_json(), () => {
+    expect run_command("sweep study.json --trials 3000 --seed 3 --workers 256")
+      == CommandResult { stdout: expected }
+  })
+}
+
+test "256 workers with one trial between them print no progress" with scenarios {
+  expected = """
+    sweep seed  3
+    trials      1
+    budget      12,000 ps
+    overruns    0 (0%)
+    p50         below 8,000 ps
+    p99         below 8,000 ps
+    p99.9       below 8,000 ps
+
+    from (ps)  below (ps)  trials  cumulative  # held, ! overrun
+            0       2,000       0          0%
+        2,000       4,000       0          0%
+        4,000       8,000       1        100%  ########################################
+        8,000      12,001       0        100%
+       12,001      16,000       0        100%
+       16,000      24,000       0        100%
+       24,000           -       0        100%
+
+    worst error (ps)  trial index            trial seed
+               4,642            0  12740027877540924608
+
+    """
+  with_study(logged_json(), () => {
+    expect run_command("sweep study.json --trials 1 --seed 3 --workers 256 --progress 1s")
+      == CommandResult { stdout: expected }
+  })
+}
