@@ -1,7 +1,9 @@
 // The tests here, in commands/ and in stopping.tests run the real main on a simulated machine.
 // This file has the helpers that they share, and the errors that the commands have in common.
 import server/scenarios { CommandResult, run_command, start_command }
-import ./samples { gaining_json, ocxo_example_json, two_profiles_json }
+import ./samples {
+  exact_json, flat_json, gaining_json, ocxo_example_json, two_profiles_json, wrong_unit_json,
+}
 
 // Runs `scene` on a machine where the study is in study.json.
 pub fn with_study(study: Str, scene: fn()) {
@@ -50,6 +52,31 @@ test "a study that can't be used is reported" with scenarios {
       exit_code: 1,
       stderr: "holdover: a time error is too large to record, so check the study's units\n",
     }
+  })
+}
+
+test "a misspelled field, or a profile that ends too soon, is refused by name" with scenarios {
+  misspelled = exact_json(5000, 5, [flat_json("bench", 5)]).replace(`"mean": 1`, `"sigam": 1`)
+  too_short = exact_json(5000, 60, [flat_json("bench", 60), flat_json("short", 59)])
+  (study, command, field) = each(
+    (misspelled, "sweep study.json", "sigam"),
+    (too_short, "qualify study.json --target 1%", "holdover_seconds"),
+  )
+  with_study(study, () => {
+    refused = run_command(command)
+    expect refused.exit_code == 2 and refused.stdout == "" and refused.stderr.contains(field)
+  })
+}
+
+test "an error that's too large fails a run, even in its last trial" with scenarios {
+  // With this seed, the fourth trial is the first to draw the wrong unit.
+  command = each(
+    "sweep study.json --seed 8 --max-overruns 4 --workers 4",
+    "qualify study.json --target 1% --seed 8 --trials 4",
+  )
+  with_study(wrong_unit_json(), () => {
+    failed = run_command(command)
+    expect failed.exit_code == 1 and failed.stdout == "" and failed.stderr.contains("large")
   })
 }
 

@@ -67,6 +67,7 @@ pub fn exact_json(
   seconds: Int,
   profiles: [Text],
   frequency: F64 = 1,
+  aging: F64 = 0,
   per_c: F64 = 0,
   edges: List<Int>? = none,
 ) -> Text {
@@ -76,7 +77,7 @@ pub fn exact_json(
       "budget_ps": {budget},
       "holdover_seconds": {seconds},
       "frequency_error_ppb": \{ "mean": {frequency} },
-      "aging_ppb_per_day": \{},
+      "aging_ppb_per_day": \{ "mean": {aging} },
       "temperature_ppb_per_c": \{ "mean": {per_c} },
       "profiles": [{profiles.join(", ")}]{edges_field}
     }
@@ -86,6 +87,12 @@ pub fn exact_json(
 // Every part gains exactly 1,000 ps a second, since its temperature never moves.
 pub fn gaining_json(budget: Int, seconds: Int) -> Text {
   exact_json(budget, seconds, [flat_json("steady", seconds)], per_c: 0.5, edges: [1000, 2000])
+}
+
+// Every trial overruns, and one that draws the second profile has an error too large to record.
+pub fn wrong_unit_json() -> Text {
+  wrong_unit = `{ "name": "wrong unit", "readings": [[0, 25], [100, 1000000000000000]] }`
+  exact_json(50_000, 100, [flat_json("bench", 100), wrong_unit], per_c: 1, edges: [])
 }
 
 // A profile for `exact_json` that stays at one temperature.

@@ -1,7 +1,7 @@
 // The sweep command, run to its last trial.
 import server/scenarios { CommandResult, run_command }
 import ../main { with_study }
-import ../samples { gaining_json, logged_json, two_profiles_json }
+import ../samples { exact_json, flat_json, gaining_json, logged_json, two_profiles_json }
 
 test "a sweep prints the same report on any number of workers" with scenarios {
   with_study(two_profiles_json, () => {
@@ -18,6 +18,77 @@ test "a sweep passes trials that are exactly on the budget, and no others" with 
   (budget, overruns) = each((5000, "0 (0%)"), (4999, "3 (100%)"))
   with_study(gaining_json(budget, 5), () => {
     expect run_command("sweep study.json --trials 3").stdout.contains("overruns    {overruns}")
+  })
+}
+
+test "edges may repeat and be in any order, and tied trials are listed by index" with scenarios {
+  expected = """
+    sweep seed  18446744073709551615
+    trials      12
+    budget      4,999 ps
+    overruns    12 (100%)
+    p50         at least 5,000 ps
+    p99         at least 5,000 ps
+    p99.9       at least 5,000 ps
+
+    from (ps)  below (ps)  trials  cumulative  # held, ! overrun
+            0       1,000       0          0%
+        1,000       4,999       0          0%
+        4,999       5,000       0          0%
+        5,000           -      12        100%  !!!!!!!!!!!!!!!!!!!!!!!!!!!!!!!!!!!!!!!!
+
+    worst error (ps)  trial index            trial seed
+               5,000            0  10328197420357168392
+               5,000            1   2001052815362096135
+               5,000            2   3034966416188864063
+               5,000            3   4307652689820525169
+               5,000            4   5688201951661422922
+               5,000            5  17253320056290183966
+               5,000            6  12863573212635159388
+               5,000            7   9876339883186152419
+               5,000            8   4393581213808703959
+               5,000            9  13606272960826965273
+
+    """
+  study =
+    exact_json(4999, 5, [flat_json("bench", 5)], frequency: -1, edges: [5000, 1000, 4999, 1000])
+  with_study(study, () => {
+    expect run_command("sweep study.json --trials 12 --seed 18446744073709551615 --workers 3")
+      == CommandResult { stdout: expected }
+  })
+}
+
+test "a tiny budget's default edges are rounded down, and each is shown once" with scenarios {
+  expected = """
+    sweep seed  0
+    trials      2
+    budget      3 ps
+    overruns    2 (100%)
+    p50         below 7 ps
+    p99         below 7 ps
+    p99.9       below 7 ps
+
+    from (ps)  below (ps)  trials  cumulative  # held, ! overrun
+            0           1       0          0%
+            1           2       0          0%
+            2           3       0          0%
+            3           4       0          0%
+            4           5       0          0%
+            5           6       0          0%
+            6           7       2        100%  !!!!!!!!!!!!!!!!!!!!!!!!!!!!!!!!!!!!!!!!
+            7           9       0        100%
+            9          12       0        100%
+           12          15       0        100%
+           15          30       0        100%
+           30           -       0        100%
+
+    worst error (ps)  trial index            trial seed
+                   6            0  11091344671253066420
+                   6            1   7312324333308842969
+
+    """
+  with_study(exact_json(3, 6, [flat_json("bench", 6)], frequency: 0.001), () => {
+    expect run_command("sweep study.json --trials 2 --seed 0") == CommandResult { stdout: expected }
   })
 }
 

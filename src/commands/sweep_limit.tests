@@ -1,7 +1,7 @@
 // The sweep command with --max-overruns.
 import server/scenarios { CommandResult, run_command }
 import ../main { expect_on_any_workers, with_study }
-import ../samples { exact_json, flat_json, logged_json, ocxo_example_json }
+import ../samples { exact_json, flat_json, logged_json, ocxo_example_json, wrong_unit_json }
 
 test "a sweep ends with the trial that brings its overruns to the limit" with scenarios {
   expected = """
@@ -282,6 +282,32 @@ test "a trial that's exactly on the budget doesn't count toward the limit" with 
     "sweep study.json --max-overruns 1 --trials 3",
     CommandResult { stdout: expected },
   )
+}
+
+test "an error that's too large doesn't fail a sweep that reaches its limit first" with scenarios {
+  expected = """
+    sweep seed  8
+    trials      3 of 500,000, stopped at the overrun limit
+    budget      50,000 ps
+    overruns    3 (100%)
+    p50         at least 50,001 ps
+    p99         at least 50,001 ps
+    p99.9       at least 50,001 ps
+
+    from (ps)  below (ps)  trials  cumulative  # held, ! overrun
+            0      50,001       0          0%
+       50,001           -       3        100%  !!!!!!!!!!!!!!!!!!!!!!!!!!!!!!!!!!!!!!!!
+
+    worst error (ps)  trial index            trial seed
+             100,000            0  15145412344303851199
+             100,000            1   4488606253859302375
+             100,000            2  18239310512205954767
+
+    """
+  with_study(wrong_unit_json(), () => {
+    expect run_command("sweep study.json --seed 8 --max-overruns 3 --workers 4")
+      == CommandResult { stdout: expected }
+  })
 }
 
 test "256 workers stop at the overrun limit of a study with a reading for every second"

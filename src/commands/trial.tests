@@ -43,6 +43,23 @@ test "a slow clock holds until it's late by the whole budget" with scenarios {
   })
 }
 
+test "a clock whose error turns back only holds until it first breaks the budget" with scenarios {
+  expected = """
+    seed                     0
+    profile                  bench
+    frequency error          1.000000000 ppb
+    aging                    -2.000000000 ppb/day
+    temperature coefficient  0.000000000 ppb/C
+    worst error              21,600,000 ps at 43200 s
+    budget                   16,200,000 ps, overrun
+    holds for                21,600 s
+
+    """
+  with_study(exact_json(16_200_000, 86_400, [flat_json("bench", 86_400)], aging: -2), () => {
+    expect run_command("trial study.json 0") == CommandResult { stdout: expected }
+  })
+}
+
 test "each of the worst trials has the same error when it's rerun alone" with scenarios {
   with_study(two_profiles_json, () => {
     swept = run_command("sweep study.json --trials 300 --seed 42")
