@@ -1,7 +1,7 @@
 import random
 import ./batch { try_batch }
 import ./profile { Profile }
-import ./samples { two_profiles, profile_with_steps }
+import ./samples { profile_with_steps, two_profiles }
 import ./sweep_model { expect_profiles_of, trials_to_limit }
 
 // Returns a new scoreboard whose batches have just this many trials.

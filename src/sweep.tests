@@ -1,5 +1,5 @@
 import sim
-import ./samples { two_profiles, profile_with_steps }
+import ./samples { profile_with_steps, two_profiles }
 import ./scoreboard { board_with_batches_of }
 import ./study { Spread }
 import ./sweep_model {
@@ -36,7 +36,7 @@ fn contended_board(plan: Plan) -> Scoreboard {
 }
 
 test "the results are those of running the trials in order, for any number of workers" {
-  // A batch of the sample is 2,731 trials.
+  // A batch of this study is 2,731 trials.
   plan = Plan { seed: 7, trials: each(1, 2731, 2732, 9000), workers: each(1, 3, 256) }
   expect_results_of(run_unwatched(two_profiles(), plan), two_profiles(), plan.seed, plan.trials)
 }
@@ -62,9 +62,9 @@ test "no snapshot has only a part of a batch" {
 }
 
 // Stops the workers once they've recorded at least this many trials.
-fn run_until(stop_after: Int, plan: Plan) {
+fn run_until(stop_after: Int, study: Study, plan: Plan) {
   tasks.cancel_when(
-    () => run_workers(two_profiles(), plan),
+    () => run_workers(study, plan),
     () => {
       while Board.snapshot().histogram.trials < stop_after { _ = tasks.sleep(0s) }
     },
@@ -87,7 +87,7 @@ test "a sweep that's stopped has the results of a shorter one" {
   with Board = contended_board(plan) {
     always(
       () => totals_agree() and (not plan.by_profile or rows_add_up()),
-      () => simulate(only: [], () => run_until(stop_after, plan)),
+      () => simulate(only: [], () => run_until(stop_after, two_profiles(), plan)),
     )
 
     stopped = Board.results()
@@ -105,12 +105,8 @@ test "a sweep that's stopped has the results of a shorter one" {
 
 test "a sweep by profile has the same trials, each in its own profile's tally" {
   plan = Plan { seed: 7, trials: each(1, 6000), workers: each(1, 3), by_profile: true }
-  expect_profiles_of(
-    run(two_profiles(), plan, forever, _ => {}),
-    two_profiles(),
-    plan.seed,
-    plan.trials,
-  )
+  results = run(two_profiles(), plan, forever, _ => {})
+  expect_profiles_of(results, two_profiles(), plan.seed, plan.trials)
 }
 
 test "however the workers interleave, the profiles add up at every step" {
@@ -130,12 +126,8 @@ fn Sightings.all(self) -> List<Snapshot> { @snapshots }
 
 test "a watcher sees results that grow, and changes nothing" with Watcher = Sightings {} {
   plan = Plan { seed: 7, trials: 10_000, workers: 2 }
-  expect_results_of(
-    run(two_profiles(), plan, 0s, each => Watcher.add(each)).overall,
-    two_profiles(),
-    7,
-    plan.trials,
-  )
+  results = run(two_profiles(), plan, 0s, each => Watcher.add(each))
+  expect_results_of(results.overall, two_profiles(), plan.seed, plan.trials)
 
   seen = Watcher.all().map(snapshot => snapshot.histogram.trials)
   expect seen.is_sorted() and seen.any(trials => 0 < trials < plan.trials)
@@ -193,24 +185,11 @@ test "each snapshot that a watcher sees has the results of the trials in it" {
   }
 }
 
-test "a trial that can't be recorded fails the sweep" {
-  absurd = Study { ..two_profiles(), frequency_error_ppb: Spread { sigma: 5e10 } }
-  expect run_unwatched(absurd, Plan {
-    seed: 7,
-    trials: 5000,
-    workers: 3,
-  }) fails trial.ErrorTooLarge {}
-}
-
 test "a sweep with a limit ends with the trial that reaches it, for any number of workers" {
   // The last limit is more than the trials can reach.
   plan = Plan { seed: 7, trials: 9000, workers: each(1, 3, 256), max_overruns: each(1, 900, 9000) }
-  expect_results_of(
-    run_unwatched(two_profiles(), plan),
-    two_profiles(),
-    plan.seed,
-    trials_to_limit(two_profiles(), plan),
-  )
+  last = trials_to_limit(two_profiles(), plan)
+  expect_results_of(run_unwatched(two_profiles(), plan), two_profiles(), plan.seed, last)
 }
 
 fn is_within_limit(plan: Plan) -> Bool {
@@ -226,33 +205,8 @@ test "however the workers interleave, no step passes the limit and the results a
       () => simulate(only: [], () => run_workers(two_profiles(), plan)),
     )
     expect Board.snapshot().histogram.overruns == plan.max_overruns
-    expect_profiles_of(
-      Board.results(),
-      two_profiles(),
-      plan.seed,
-      trials_to_limit(two_profiles(), plan),
-    )
-  }
-}
-
-test "a trial that can't be recorded only fails a sweep that gets as far as it" {
-  // Every trial overruns, so the limit is a number of trials.
-  absurd = Study { ..two_profiles(), frequency_error_ppb: Spread { sigma: 5e10 } }
-  seed: u64 = each(7, 8, 9)
-  failing = List.filled_by(200, index => trial.seed_of(seed, index)).find_where(its_seed => {
-    _ = trial.run(absurd, its_seed) catch _ { return true }
-    false
-  }) else panic("no trial fails")
-
-  plan = Plan { seed, trials: 200, workers: 3, max_overruns: failing }
-  with Board = board_with_batches_of(each(2, 3, 200), absurd, plan) {
-    simulate(only: [], () => run_workers(absurd, plan))
-    expect_results_of(Board.snapshot(), absurd, seed, failing)
-  }
-
-  further = Plan { ..plan, max_overruns: failing + 1 }
-  with Board = board_with_batches_of(2, absurd, further) {
-    expect simulate(only: [], () => run_workers(absurd, further)) fails trial.ErrorTooLarge {}
+    last = trials_to_limit(two_profiles(), plan)
+    expect_profiles_of(Board.results(), two_profiles(), plan.seed, last)
   }
 }
 
@@ -279,12 +233,8 @@ test "workers wait for one that falls behind, and go on when it catches up" {
       _ = tasks.sleep(forever)
     }))
 
-    expect_results_of(
-      Board.snapshot(),
-      two_profiles(),
-      plan.seed,
-      trials_to_limit(two_profiles(), plan),
-    )
+    last = trials_to_limit(two_profiles(), plan)
+    expect_results_of(Board.snapshot(), two_profiles(), plan.seed, last)
   }
 }
 
@@ -296,5 +246,58 @@ test "workers that are waiting can be stopped, and have only run a little way ah
 
     // Each of the other two may have taken a batch just as the room ran out.
     expect 8 <= next.start <= 8 + 2 * 2
+  }
+}
+
+// Every trial overruns, and a few have errors that are too large to record.
+fn absurd_study() -> Study {
+  Study { ..two_profiles(), frequency_error_ppb: Spread { sigma: 5e10 } }
+}
+
+// Returns the index of the first of those.
+fn first_failing(seed: u64) -> Int {
+  List.filled_by(200, index => trial.seed_of(seed, index)).find_where(its_seed => {
+    _ = trial.run(absurd_study(), its_seed) catch _ { return true }
+    false
+  }) else panic("no trial fails")
+}
+
+test "a trial that can't be recorded fails the sweep" {
+  plan = Plan { seed: 7, trials: 5000, workers: 3 }
+  expect run_unwatched(absurd_study(), plan) fails trial.ErrorTooLarge {}
+}
+
+test "a trial that can't be recorded only fails a sweep that gets as far as it" {
+  // Every trial overruns, so the limit is a number of trials.
+  absurd = absurd_study()
+  seed: u64 = each(7, 8, 9)
+  failing = first_failing(seed)
+  plan = Plan { seed, trials: 200, workers: 3, max_overruns: failing }
+  with Board = board_with_batches_of(each(2, 3, 200), absurd, plan) {
+    simulate(only: [], () => run_workers(absurd, plan))
+    expect_results_of(Board.snapshot(), absurd, seed, failing)
+  }
+
+  further = Plan { ..plan, max_overruns: failing + 1 }
+  with Board = board_with_batches_of(2, absurd, further) {
+    expect simulate(only: [], () => run_workers(absurd, further)) fails trial.ErrorTooLarge {}
+  }
+}
+
+test "a sweep that's stopped still fails if it has begun a trial that can't be recorded" {
+  plan = Plan { seed: 7, trials: 200, workers: 3, max_overruns: each(none, 200) }
+  failing = first_failing(plan.seed)
+
+  // The stop comes just before that trial is handed out, or while a worker has it.
+  stop_after = failing - each(0, 2, 6)
+  sim.set_max_delay(100us)
+  with Board = board_with_batches_of(2, absurd_study(), plan) {
+    var has_failed = false
+    simulate(only: [], () => run_until(stop_after, absurd_study(), plan)) catch _ {
+      has_failed = true
+    }
+
+    handed_out = Board.next_batch()?.start else plan.trials
+    expect has_failed == (handed_out > failing)
   }
 }
