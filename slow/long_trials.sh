@@ -2,9 +2,10 @@
 # Stops runs whose trials in hand can take minutes to finish: they have a reading for every second
 # of a year, and 256 workers share one core. It needs taskset, and 500 MB of disk.
 set -eu
+. "$(dirname "$0")/../test/helpers.sh"
 
 {
-  sed '/"profiles"/,$d; s/86400/31536000/' "$(dirname "$0")/../examples/ocxo.json"
+  sed '/"profiles"/,$d; s/86400/31536000/' "$example"
   printf '"profiles": [{ "name": "year", "readings": [[0, 20]'
   awk 'BEGIN { for (time = 1; time <= 31536000; time++) printf ",[%d, 20]", time }'
   printf ']}]}'
@@ -26,11 +27,9 @@ expect_whole_report() {
   echo "$1 stopped in $(($(date +%s) - signaled)) s"
   [ "$code" = 130 ] || { echo "$1: exit code $code"; exit 1; }
 
-  grep -q '^trials .*, stopped early$' stopped
-  completed=$(awk '$1 == "trials" { gsub(",", "", $2); print $2 }' stopped)
+  completed=$(number trials stopped)
   tr -d , < progress | awk -v completed="$completed" '$2 != "of" || $1 > completed { exit 1 }'
-  "$PROGRAM" "$@" --trials "$completed" > shorter || [ $? = "$unstopped_code" ]
-  sed 's/ of .*, stopped early$//' stopped | diff shorter -
+  expect_report_of_shorter_run early "$unstopped_code" "$@"
 }
 
 expect_whole_report 0 sweep year.json

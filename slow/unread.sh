@@ -1,12 +1,9 @@
 #!/bin/sh
 # Checks that a stopped run waits a minute for its report to be read, and then ends by its signal.
 set -eu
+. "$(dirname "$0")/../test/helpers.sh"
 
-# It has enough edges that its report doesn't fit in a pipe, which the runtime enlarges to 1 MB.
-{
-  echo "{ \"bucket_edges_ps\": [$(seq -s , 100 100 5000000)],"
-  sed 1d "$(dirname "$0")/../examples/ocxo.json"
-} > study.json
+wide_study > study.json
 
 # The signal comes during the trials of the first run, and while the second's report is waiting.
 for trials in 9223372036854775807 10; do

@@ -1,8 +1,7 @@
 #!/bin/sh
 # Checks the lines that --progress prints against sweeps of that many trials.
 set -eu
-
-study=$(dirname "$0")/../examples/ocxo.json
+. "$(dirname "$0")/helpers.sh"
 
 # Turns a report's heading into the line that --progress would print for it.
 as_progress() {
@@ -14,18 +13,18 @@ as_progress() {
 }
 
 # One worker runs the trials in order, so each snapshot is of the first so many.
-"$PROGRAM" sweep "$study" --trials 20000000 --workers 1 --progress 50ms > watched 2> progress
+"$PROGRAM" sweep "$example" --trials 20000000 --workers 1 --progress 50ms > watched 2> progress
 grep -v '^0 of' progress | sed -n '1,2p;$p' > lines
 [ -s lines ] || { echo "no progress was printed"; exit 1; }
 while read -r line; do
-  "$PROGRAM" sweep "$study" --trials "$(echo "${line%% *}" | tr -d ,)" | as_progress
+  "$PROGRAM" sweep "$example" --trials "$(echo "${line%% *}" | tr -d ,)" | as_progress
 done < lines | diff lines -
 
 # Watching doesn't change the report, and without the option there's no progress.
-"$PROGRAM" sweep "$study" --trials 20000000 > unwatched 2> quiet
+"$PROGRAM" sweep "$example" --trials 20000000 > unwatched 2> quiet
 diff watched unwatched
 diff /dev/null quiet
 
 # Nor is there any before the first interval has passed.
-"$PROGRAM" sweep "$study" --trials 20000000 --progress 1h > unwatched 2> quiet
+"$PROGRAM" sweep "$example" --trials 20000000 --progress 1h > unwatched 2> quiet
 diff /dev/null quiet

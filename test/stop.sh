@@ -1,25 +1,10 @@
 #!/bin/sh
 # Stops a sweep partway by each signal, and checks its report against a sweep of that many trials.
 set -eu
+. "$(dirname "$0")/helpers.sh"
 
-study=$(dirname "$0")/../examples/ocxo.json
-
-stop_by() {
-  signal=$1
-  expected_code=$2
-  code=0
-  timeout --foreground --preserve-status --kill-after 60 --signal "$signal" 2 \
-    "$PROGRAM" sweep "$study" --trials 9223372036854775807 --workers 2 --progress 100ms \
-    > stopped 2> progress || code=$?
-  [ "$code" = "$expected_code" ] || { echo "$signal: exit code $code"; exit 1; }
-  grep -q '^trials .*, stopped early$' stopped
+for stop in INT:130 TERM:143 HUP:129; do
+  stop_by "${stop%:*}" "${stop#*:}" sweep "$example" $endless --workers 2 --progress 100ms
   grep -q ' trials; overruns ' progress
-
-  completed=$(awk '$1 == "trials" { gsub(",", "", $2); print $2 }' stopped)
-  "$PROGRAM" sweep "$study" --trials "$completed" > shorter
-  sed 's/ of .*, stopped early$//' stopped | diff shorter -
-}
-
-stop_by INT 130
-stop_by TERM 143
-stop_by HUP 129
+  expect_report_of_shorter_run early 0 sweep "$example"
+done

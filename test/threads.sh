@@ -1,10 +1,9 @@
 #!/bin/sh
 # Checks that a sweep keeps as many threads busy as it's told to, which no report would show.
 set -eu
+. "$(dirname "$0")/helpers.sh"
 
 [ -d /proc/self/task ] || { echo "it needs /proc to look at threads" > "$SKIP_FILE"; exit 0; }
-
-study=$(dirname "$0")/../examples/ocxo.json
 
 # Prints how many of the sweep's threads have each computed for at least $1 clock ticks.
 threads_past() {
@@ -17,7 +16,7 @@ expect_threads() {
   shift
   rm -f pid
   timeout --foreground 60 sh -c 'echo $$ > pid; exec "$@"' sh \
-    "$PROGRAM" sweep "$study" --trials 9223372036854775807 "$@" > report &
+    "$PROGRAM" sweep "$example" $endless "$@" > report &
   sweep=$!
   until [ -s pid ]; do sleep 0.1; done
   while [ -d /proc/"$(cat pid)" ] && [ "$(threads_past 50)" -lt "$expected" ]; do sleep 0.1; done
