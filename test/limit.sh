@@ -17,7 +17,9 @@ for workers in 1 4 256; do
   "$PROGRAM" sweep "$example" --trials $(($(number trials stopped) - 1)) > shorter
   [ "$(number overruns shorter)" = 399999 ]
 
-  tr -d ',;' < progress | awk '$6 > 400000 { over = 1 } END { exit over || NR == 0 }'
+  # A development build adds a note of its own to standard error, about a check that it skips.
+  grep -v '^note: .* this development build ' progress | tr -d ',;' \
+    | awk '$6 > 400000 { over = 1 } END { exit over || NR == 0 }'
 done
 
 # A signal that comes short of the limit ends it as usual.
