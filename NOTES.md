@@ -14,27 +14,16 @@
 11. With `--max-overruns N`, no report or line of progress shows more than N overruns. A report only shows fewer if the trials ran out or a signal stopped the run.
 
 ## Other rules that a user would notice
-- An error of exactly the budget isn't an overrun.
-- A percentile that lies in the top bucket is reported as "at least" the last edge.
-- A trial draws its three terms independently, and keeps them for the whole holdover. There's no oscillator noise and no thermal lag.
-- A time error of 2^63 ps (106 days) or more fails the whole run, with no report, since it most likely means a wrong unit. A trial after the one that reaches the overrun limit is no part of the run, so it can't fail it.
-- If nobody reads what `--progress` prints, a run can't finish until someone does. A signal still gets its report, about 5 s later.
-- A run begins once its study has been read. A signal before that ends the program with no report.
-- A run that gets a signal and still reaches the overrun limit ends by the signal, and says `stopped at the overrun limit`.
-- A stopped run takes as long as it needs to finish its trials in hand. Its report then has a minute to be read, from when it's ready or from the signal, whichever is later. After that it's cut short, and the run ends within seconds.
-- A trial's worst error is rounded to the nearest picosecond before it's compared with the budget. So a peak of exactly 42.5 ps can come out as 43 ps in a holdover of 5 s, and as 42 ps in one of 6 s. The owner has settled that this rounding stays, though with a sigma of about 10^-16 of its mean it might upset rule 8.
-- Among trials with equal errors, the one with the lower index is listed first. Indexes start at 0.
-- The sweep's seed is 1 unless it's given, so running the same command again repeats its results.
-- A seed reruns its trial only with the same holdover, terms and profiles, in the same order. The budget and the edges can change.
-- A study with an unknown field is refused. So is a profile that ends before the holdover does, as guessing the rest could make a part look better.
-- SIGTERM and SIGHUP stop a sweep as Ctrl-C does. A second Ctrl-C ends it outright.
+- A trial's worst error is rounded to the nearest picosecond before it's compared with the budget. So a peak of exactly 42.5 ps can come out as 43 ps in a holdover of 5 s, and as 42 ps in one of 6 s. With a sigma of about 10^-16 of its mean, that might upset rule 8.
+- A trial whose error breaks the budget and comes back only holds until it first broke it.
+- Percentages have enough places to show a single trial, and are rounded against the part, so that they agree with the percentiles: overruns up, and the cumulative column down. One overrun in 999 trials is 0.2%, as it misses 0.1%.
+- Any bucket with a trial in it has a mark.
 - With several workers, a line of progress leaves out the trials that are still running, so it may differ from a sweep of that many trials. With an overrun limit, it's always of the first so many.
-- A sweep that's stopped before any trial completes has no overrun fraction, percentiles or histogram.
-- Percentages have enough places to show a single trial, and any bucket with a trial in it has a mark.
-- Percentages are rounded against the part, so they agree with the percentiles: overruns up, and the cumulative column down. One overrun in 999 trials is 0.2%, as it misses 0.1%.
-- The overrun that reaches the limit is the Nth by trial index, and not the Nth to finish, so rule 1 holds with a limit too.
+- If nobody reads what `--progress` prints, a run can't finish until someone does. A signal still gets its report, about 5 s later.
+- The overrun that reaches the limit is the Nth by trial index, and not the Nth to finish. A later trial is no part of the run, so its time error can't fail it.
+- A run that gets a signal and still reaches the overrun limit says `stopped at the overrun limit`.
+- A run that's stopped before any trial completes still gives its report. A sweep's then has no overrun fraction, percentiles or histogram, and a `qualify`'s is whole.
+- The minute that a stopped run's report has to be read begins when it's ready or at the signal, whichever is later. After that, the run ends within seconds.
 - A target's point needs a digit on each side, so `.5%` and `5.%` aren't targets. Leading zeros are allowed.
 - `qualify` has a row for each profile in the study's order, even where names repeat.
-- A `qualify` that's stopped gives its whole report for the trials that completed, even if there are none.
-- A trial whose error breaks the budget and comes back only holds until it first broke it.
 - A billion trials of the example qualify in under 100 MB, on any number of workers, with an overrun limit or without.
